@@ -1,0 +1,94 @@
+// A player's attempt at a town's history, and the moves that change it.
+import ./column { Column }
+import ./era { Era }
+import ./oddity { History }
+import ./square { Square, square_count }
+import ./tile { Tile }
+import ./town { Town, count_laid }
+
+pub data Placement { era: Era, square: Square, tile: Tile }
+
+pub type Refusal = does_not_fit | none_left | already_there
+
+pub type Game { pub readonly town: Town, pub readonly history: History }
+  // The modern town is never changed.
+  claim every square in 0..square_count { @history[square].at(:today) == @town.today(square) }
+  // No more tiles are on the map than came from the tray.
+  claim every era: Era {
+    every tile: Tile { count_laid(@history, era, tile) <= @town.stock(era, tile) }
+  }
+
+pub fn Game.new(take town: Town) -> Game {
+  claim result.town == town
+
+  history = List.filled_by(square_count, square => Column(town.today(square)))
+  Game { town, history }
+}
+
+pub fn Game.at(self, era: Era, square: Square) -> Tile { @history[square].at(era) }
+
+// How many of a tile are still in an era's tray.
+pub fn Game.left(self, era: Era, tile: Tile) -> Int {
+  claim result >= 0
+
+  @town.stock(era, tile) - count_laid(@history, era, tile)
+}
+
+// Why a tile can't be laid, or none if it can.
+pub fn Game.refusal(self, move: Placement) -> Refusal? {
+  column = @history[move.square]
+  if column.at(move.era) == move.tile { return :already_there }
+  if not column.accepts(move.era, move.tile) { return :does_not_fit }
+
+  // Going back to the presumed tile takes nothing from the tray.
+  is_free = move.tile == column.presumed(move.era)
+  if not is_free and @left(move.era, move.tile) == 0 { return :none_left }
+  none
+}
+
+pub fn Game.lay(edit self, move: Placement) {
+  claim fails == (old @refusal(move) is not none)
+  claim if fails { identical(self, old self) } else { @at(move.era, move.square) == move.tile }
+
+  // A move never disturbs another square, or a later era of its own.
+  claim every square in 0..square_count {
+    square == move.square or @history[square] == old @history[square]
+  }
+
+  claim every era: Era {
+    if move.era.is_older_than(era) { @at(era, move.square) == old @at(era, move.square) }
+  }
+
+  if @refusal(move) is some(refusal) { fail refusal }
+  @history[move.square] = @history[move.square].with_tile(move.era, move.tile)
+}
+
+// Puts a laid tile back in the tray, with any older ones that relied on it.
+pub fn Game.lift(edit self, era: Era, square: Square) {
+  @lay(Placement { era, square, tile: @history[square].presumed(era) })
+}
+
+// Every tile that has been laid, newest era first, which is an order that they can be laid in.
+pub fn placements(history: History) -> List<Placement> {
+  var found = List<Placement>()
+  for era in Era.all {
+    for square, column in history {
+      if column.laid(era) is some(tile) { found.push(Placement { era, square, tile }) }
+    }
+  }
+
+  found
+}
+
+// Plays the moves in a new game. They may have been saved by hand, so any that's refused is
+// skipped.
+pub fn Game.replay(take town: Town, moves: [Placement]) -> Game {
+  var game = Game(town)
+  for move in moves {
+    if game.refusal(move) is none {
+      game.lay(move) catch _ { panic("an allowed move was refused") }
+    }
+  }
+
+  game
+}

@@ -1,0 +1,34 @@
+// A puzzle: some oddities, and one history that explains them all.
+import ./era { Era }
+import ./oddity { History, Oddity }
+import ./square { Square }
+import ./tile { Tile }
+
+// This type holds the third rule of the game. A town can only be made from a whole history, and
+// both the modern map and the tiles that the player gets are read from that.
+pub type Town { pub readonly past: History, pub readonly oddities: List<Oddity> }
+  claim every oddity in @oddities { oddity.is_explained(@past) }
+
+pub fn Town.from_history(take past: History, take oddities: List<Oddity>) -> Town? {
+  claim (result is not none) == every oddity in oddities { oddity.is_explained(past) }
+  claim if result is some(town) { town.past == past and town.oddities == oddities }
+
+  if not oddities.all(oddity => oddity.is_explained(past)) { return none }
+  Town { past, oddities }
+}
+
+pub fn Town.today(self, square: Square) -> Tile { @past[square].at(:today) }
+
+// How many of a tile have been laid in an era.
+pub fn count_laid(history: History, era: Era, tile: Tile) -> Int {
+  history.count(column => column.laid(era) == tile)
+}
+
+// The player gets just the tiles that it takes to lay the town's own past.
+pub fn Town.stock(self, era: Era, tile: Tile) -> Int { count_laid(@past, era, tile) }
+
+// The kinds of tile in an era's tray. Their order says nothing about where they go.
+pub fn Town.tray(self, era: Era) -> List<Tile> {
+  kinds = Set.of(@past.filter_map(column => column.laid(era)))
+  Tile.all.filter(tile => kinds.has(tile))
+}
