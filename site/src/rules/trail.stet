@@ -1,0 +1,62 @@
+// How far back the player has followed each oddity, and so how far the calendar may run.
+//
+// An oddity's trail is the line of tiles from today down to its cause. It holds in an era if the
+// older trays could still carry it on from there to the cause.
+import ./change { leads_to }
+import ./era { Era, era_count }
+import ./game { Game }
+import ./oddity { Oddity }
+import ./tile { Tile }
+import ./town { Town }
+
+// The tiles in `era` beneath which the oddity's cause could still be reached.
+fn promising_tiles(town: Town, oddity: Oddity, era: Era) -> List<Tile> {
+  older = era.older() else return [oddity.cause]
+  if era == oddity.era { return [oddity.cause] }
+
+  wanted = promising_tiles(town, oddity, older)
+  in_tray = wanted.filter(tile => town.stock(older, tile) > 0)
+  Tile.all.filter(above => {
+    is_reached = wanted.has(above.presumed_in(older)) or in_tray.any(tile => leads_to(tile, above))
+    above.stands_in(era) and is_reached
+  })
+}
+
+fn trail_holds(game: Game, oddity: Oddity, era: Era) -> Bool {
+  promising = promising_tiles(game.town, oddity, era)
+  oddity.holds(square => promising.has(game.at(era, square)))
+}
+
+// The newest era in which an oddity needs a tile, or none if it's explained.
+pub fn next_era(game: Game, oddity: Oddity) -> Era? {
+  claim (result is none) == oddity.is_explained(game.history)
+  claim if result is some(era) { not era.is_older_than(oddity.era) }
+
+  if oddity.is_explained(game.history) { return none }
+  Era.all.first_where(era => oddity.era.is_older_than(era) and not trail_holds(game, oddity, era))
+    else oddity.era
+}
+
+// The oldest era that the player may dig down to, or none once the history is complete.
+pub fn frontier(game: Game) -> Era? {
+  claim (result is none) == every oddity in game.town.oddities { oddity.is_explained(game.history) }
+
+  // Nobody digs past the era of an oddity without explaining it.
+  claim every oddity in game.town.oddities {
+    if result is some(era) and era.is_older_than(oddity.era) { oddity.is_explained(game.history) }
+  }
+
+  game.town.oddities.filter_map(oddity => next_era(game, oddity)).min_by(era => era.depth())
+}
+
+pub const past_eras = era_count - 1
+
+// How many eras of the past are settled, which is what the progress bar shows.
+pub fn progress(game: Game) -> Int {
+  claim 0 <= result <= past_eras
+  claim (result == past_eras)
+    == every oddity in game.town.oddities { oddity.is_explained(game.history) }
+
+  era = frontier(game) else return past_eras
+  max(era.depth() - 1, 0)
+}
