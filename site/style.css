@@ -1,5 +1,7 @@
 @import "stet/look";
 @import "./styles/art.css";
+@import "./styles/layer.css";
 
-/* The build works out the page's colors from this one. `stet doc PAGE-PARTS.look` has the other settings, and the classes. */
-@palette { color: #2a5bd7 }
+@palette { color: #b4532a; gray: warm }
+
+:root { --font-heading: "Iowan Old Style", "Palatino Linotype", Palatino, Georgia, "Liberation Serif", serif }

@@ -1,4 +1,3 @@
-import ../rules/change { leads_to }
 import ../rules/game { Game, Placement, placements }
 import ../rules/hint { hint_for }
 import ../rules/square { square_count }

@@ -55,7 +55,7 @@ fn modern_tiles(outline: Outline, x: Int, y: Int) -> List<Tile> {
     _ if has_street => [:cottages, :townhouses]
     3 => [:townhouses, :cottages, :terraces, :flats, :car_park]
     4..=5 => [:terraces, :estate, :estate, :cottages, :park, :school]
-    else => [:estate, :field, :field, :orchard, :wood]
+    else => [:estate, :estate, :field, :orchard, :wood, :meadow]
   }
 }
 

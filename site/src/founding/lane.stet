@@ -12,6 +12,10 @@ pub fn Lane.far_end(self) -> Int {
   if @turning == @x { @x + 1 } else { @x }
 }
 
+pub fn Lane.leaves_bend(self, outline: Outline) -> Bool {
+  outline.bend_x <= @turning <= outline.bend_x + 1
+}
+
 pub fn Lane.route(self, outline: Outline) -> List<Point> {
   (turning, y) = (F64(@turning), F64(@y))
   [outline.on_high_street(turning), outline.point(turning, y), outline.point(F64(@far_end()), y)]
@@ -46,7 +50,7 @@ fn every_lane() -> List<Lane> {
 fn is_clear(lane: Lane, outline: Outline) -> Bool {
   is_beside_high_street = lane.y == outline.high_row or lane.y == outline.high_row + 1
   side = if lane.y > outline.high_row { 1 } else { -1 }
-  hides_bend = side != outline.bend_side and outline.bend_x <= lane.turning <= outline.bend_x + 1
+  hides_bend = side != outline.bend_side and lane.leaves_bend(outline)
 
   outline.is_free(lane.x, lane.site_y)
     and 0 < lane.turning < map_columns

@@ -32,6 +32,7 @@ pub data Plan { outline: Outline, streets: List<Street> = [], sites: List<Site> 
 
 // Returns none if there isn't room for all the stories.
 pub fn Plan.for_stories(stories: [Story], edit rng: Rng) -> Plan? {
+  bend = try stories.first_where(story => story.mark == :bend)
   outline = Outline(edit rng, stories.any(story => story.mark == :rampart))
   var plan = Plan { outline }
   var lanes = lane.scatter(outline, edit rng).reversed()
@@ -43,7 +44,7 @@ pub fn Plan.for_stories(stories: [Story], edit rng: Rng) -> Plan? {
       :rampart => plan.add_rampart(story)
       :gateway => plan.add_gateway(story)
       :town_name => plan.add_namesake(story)
-      :lane | :ring => plan.add_lane(story, try lanes.pop())
+      :lane | :ring => plan.add_lane(story, try lanes.pop(), bend.era())
     }
   }
 
@@ -120,8 +121,10 @@ fn Plan.add_namesake(edit self, story: Story) {
   @sites.push(Site { story, squares: place, place, pin })
 }
 
-fn Plan.add_lane(edit self, story: Story, lane: Lane) {
-  first = if story.era().is_older_than(:saxon) { Era.saxon } else { story.era() }
+fn Plan.add_lane(edit self, story: Story, lane: Lane, bend_era: Era) {
+  // No lane is older than the Saxons, or than the bend if it leaves from that.
+  oldest = if lane.leaves_bend(@outline) { bend_era } else { Era.saxon }
+  first = if story.era().is_older_than(oldest) { oldest } else { story.era() }
   @streets.push(Street { route: lane.route(@outline), first })
 
   squares: List<Square> = [@outline.square(lane.x, lane.site_y)]

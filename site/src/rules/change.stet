@@ -7,13 +7,14 @@ table wording(older: Tile, newer: Tile) -> Str? {
   :wood           | :field or :meadow         => "was cleared for"
   :wood           | :oak                      => "was felled, all but"
   :meadow         | :green or :park           => "was set aside as"
+  :meadow         | :minster                  => "was granted for"
   :meadow         | :pond or :well or :arena  => "was dug up to make"
   :meadow         | :huts or :villa or :chapel or :tenters or :mill or :gasworks => "was taken for"
   :heath          | :field                    => "was enclosed as"
   :heath          | :fort or :castle or :warren or :windmill or :gallows => "was chosen for"
   :heath          | :estate or :school        => "was sold for"
   :field          | :orchard or :promenade    => "was planted as"
-  :field          | :minster or :friary or :manor or :wall or :gate => "was granted for"
+  :field          | :friary or :manor or :wall or :gate => "was granted for"
   :field          | :cottages or :terraces or :school or :station or :estate or :supermarket => "was sold for"
   :orchard        | :townhouses or :estate    => "was grubbed up for"
 

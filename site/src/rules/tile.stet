@@ -8,7 +8,7 @@ pub table Tile | label: Str       | article: Str | first: Era | last: Era  | bef
   wood         | "Woodland"       | ""           | :beginning | :today     | :wood
   meadow       | "Meadow"         | "a"          | :beginning | :today     | :meadow
   heath        | "Heath"          | "a"          | :beginning | :today     | :heath
-  field        | "Farmland"       | ""           | :roman     | :today     | :wood
+  field        | "Farmland"       | ""           | :saxon     | :today     | :wood
   orchard      | "Orchard"        | "an"         | :medieval  | :today     | :field
 
   // The ordinary town.
@@ -56,7 +56,7 @@ pub table Tile | label: Str       | article: Str | first: Era | last: Era  | bef
   ford         | "Ford"           | "a"          | :saxon     | :saxon     | :river
   oak          | "Great oak"      | "a"          | :saxon     | :saxon     | :wood
   well         | "Holy well"      | "a"          | :saxon     | :saxon     | :meadow
-  minster      | "Minster"        | "a"          | :saxon     | :saxon     | :field
+  minster      | "Minster"        | "a"          | :saxon     | :saxon     | :meadow
   fort         | "Fort"           | "a"          | :roman     | :roman     | :heath
   villa        | "Villa"          | "a"          | :roman     | :roman     | :meadow
   arena        | "Amphitheatre"   | "an"         | :roman     | :roman     | :meadow
