@@ -1,6 +1,9 @@
 @import "stet/look";
 @import "./styles/art.css";
 @import "./styles/layer.css";
+@import "./styles/desk.css";
+@import "./styles/board.css";
+@import "./styles/tray.css";
 
 @palette { color: #b4532a; gray: warm }
 

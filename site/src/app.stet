@@ -1,22 +1,22 @@
 // A puzzle in which a modern town is explained by laying older and older tiles beneath it.
-import ./art/layer { Layer }
-import ./art/sheet { Sheet }
+import widgets/tooltips
 import ./art/tile_art
-import ./founding/atlas { Charter, found }
+import ./play/board { Board }
+import ./play/session
+import ./play/tray { Commentary, Tray }
 
 view Page() {
-  live shown = found(Charter { scale: :village, number: 1 })
-
-  <main>
+  <div class="desk dark">
+    <header>
+      <h1>"A Town Built Backward"</h1>
+      <h2 class="calendar">{session.atlas.name}" "<span class="year">{session.era.date}</span></h2>
+    </header>
+    <main>
+      <Board/>
+      <Commentary/>
+      <Tray/>
+    </main>
     <tile_art.Definitions/>
-    <h1>{@shown.name}</h1>
-    <svg class="map" viewBox="-20 -20 840 640">
-      <Layer
-        atlas={@shown}
-        survey={Sheet(@shown)}
-        tiles={@shown.town.past.map(column => column.at(:today))}
-        era={:today}
-      />
-    </svg>
-  </main>
+    <tooltips.Tooltips delay={500ms}/>
+  </div>
 }

@@ -1,7 +1,76 @@
 import test_tabs { css, open_tab }
+import ./helpers { commentary, dig, drawn_on, lay, settle_1880, square, tray_tile }
 
-test "the modern town is drawn, with its street names" with test_tabs {
+with test_tabs
+
+test "the modern town is drawn, with its street names" {
   tab = open_tab("/")
   expect tab.count(css(".tile")) == 48
-  expect tab.count(css(".street-name")) == 4
+  expect tab.texts(css(".street-name"))
+    == ["High Street", "Station Road", "Ferry Lane", "Nine Maidens"]
+  expect drawn_on(tab, "C4") == "paving" and drawn_on(tab, "C3") == "church"
+}
+
+test "a tile is laid beneath something that it could have turned into" {
+  tab = open_tab("/")
+  dig(tab)
+  expect drawn_on(tab, "C4") == "green"
+  tab.click("Bog, 1 left")
+  expect commentary(tab)
+    == "Bog can turn into: park, car park, empty square, green. It can come from: hollow, river, pond, holy well."
+  expect tab.name_of(square("C4")) == "C4: Green (fits)"
+    and tab.name_of(square("C3")) == "C3: Church"
+
+  tab.click(square("C4"))
+  expect drawn_on(tab, "C4") == "bog" and tab.is_disabled("Bog, 0 left")
+  expect commentary(tab) == "The bog was drained to make an empty square."
+}
+
+test "a tile that doesn't fit is refused, and stays in the hand" {
+  tab = open_tab("/")
+  dig(tab)
+  lay(tab, "Bog", ["C3"])
+  expect commentary(tab) == "The bog can't turn into the church at C3."
+  expect drawn_on(tab, "C3") == "church"
+  tab.click(square("C4"))
+  expect drawn_on(tab, "C4") == "bog"
+}
+
+test "a double click lays just one tile, and leaves it there" {
+  tab = open_tab("/")
+  settle_1880(tab)
+  dig(tab)
+  tab.click(tray_tile("River"))
+  tab.double_click(square("F1"))
+  expect drawn_on(tab, "F1") == "river" and tab.is_enabled("River, 6 left")
+}
+
+test "a misplaced tile can be lifted, and isn't then in the hand" {
+  tab = open_tab("/")
+  dig(tab)
+  lay(tab, "Bog", ["C1"])
+  tab.click("Lift the bog")
+  expect drawn_on(tab, "C1") == "park" and tab.attribute("Bog, 1 left", "aria-pressed") == "false"
+}
+
+test "the calendar waits until every trail holds" {
+  tab = open_tab("/")
+  dig(tab)
+  lay(tab, "Station", ["D5"])
+  lay(tab, "Bog", ["C1"])
+  expect tab.is_disabled("Dig down to 1700")
+  tab.click("Lift the bog")
+  lay(tab, "Bog", ["C4"])
+  expect tab.is_enabled("Dig down to 1700")
+}
+
+test "the map can be played with the keyboard" {
+  tab = open_tab("/")
+  dig(tab)
+  tab.click(tray_tile("Bog"))
+  tab.focus(square("A1"))
+  for key in ["up", "left", "right", "right", "down", "down", "down", "enter"] { tab.press(key) }
+  expect tab.is_focused(square("C4")) and drawn_on(tab, "C4") == "bog"
+  tab.press("delete")
+  expect drawn_on(tab, "C4") == "green"
 }

@@ -2,7 +2,7 @@
 import ../founding/atlas { Atlas }
 import ../founding/outline { Point }
 import ../rules/era { Era }
-import ../rules/square { x_of, y_of }
+import ../rules/square { reference, x_of, y_of }
 import ../rules/tile { Tile }
 import ./course
 import ./sheet { Plot, Sheet }
@@ -32,6 +32,7 @@ pub view Layer(atlas: Atlas, survey: Sheet, tiles: List<Tile>, era: Era) {
     for square, plot in survey.plots key (square, tiles[square]) {
       <g
         class="tile"
+        data-square={reference(square)}
         data-tile={tiles[square].name}
         style.animation-delay="{(x_of(square) + y_of(square)) * 18}ms"
       >

@@ -43,7 +43,7 @@ pub view Definitions() {
 
 // A tile by itself, as it looks in the tray.
 pub view Swatch(tile: Tile) {
-  <svg class="swatch" viewBox="-46 -46 92 92" aria-hidden="true">
+  <svg class="swatch" width="92" height="92" viewBox="-46 -46 92 92" aria-hidden="true">
     <rect class="ground-{ground(tile).name}" x="-46" y="-46" width="92" height="92"/>
     if is_water(tile) {
       <path class="river-bank" d="M-8-50C14-20-14 20 8 50"/>

@@ -1,0 +1,50 @@
+// Steps for playing the first town, Norchester. Its own past has a bog and a station in 1880, a
+// river and a pond in 1700, a ferry in 1300, a ruin in AD 900, a heath and a fort in AD 200, and a
+// stone circle at the beginning.
+import test_tabs { BrowserTab, css }
+
+pub fn square(reference: Str) -> Text { css("#square-{reference}") }
+
+pub fn tray_tile(label: Str) -> Text { css(".tray-tile[aria-label^='{label},']") }
+
+pub fn lay(tab: BrowserTab, label: Str, references: [Str]) {
+  tab.click(tray_tile(label))
+  for reference in references { tab.click(square(reference)) }
+}
+
+pub fn dig(tab: BrowserTab) { tab.click(css(".dig")) }
+
+pub fn commentary(tab: BrowserTab) -> Text { tab.texts(css(".commentary p")).join("") }
+
+// What the map draws on a square, as opposed to what the square's button says.
+pub fn drawn_on(tab: BrowserTab, reference: Str) -> Text? {
+  tab.attribute(css(".tile[data-square='{reference}']"), "data-tile")
+}
+
+pub const river_course = ["F1", "F2", "F3", "G3", "G4", "G5", "G6"]
+
+pub fn settle_1880(tab: BrowserTab) {
+  dig(tab)
+  lay(tab, "Bog", ["C4"])
+  lay(tab, "Station", ["D5"])
+}
+
+pub fn settle_1700(tab: BrowserTab) {
+  dig(tab)
+  lay(tab, "River", river_course)
+  lay(tab, "Pond", ["C4"])
+}
+
+// Plays until just the stone circle is left to lay.
+pub fn reach_the_beginning(tab: BrowserTab) {
+  settle_1880(tab)
+  settle_1700(tab)
+  dig(tab)
+  lay(tab, "Ferry", ["F2"])
+  dig(tab)
+  lay(tab, "Ruin", ["C3"])
+  dig(tab)
+  lay(tab, "Heath", ["B2"])
+  lay(tab, "Fort", ["C3"])
+  dig(tab)
+}

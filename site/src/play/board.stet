@@ -1,0 +1,97 @@
+// The map, with a button over each of its squares.
+import ../art/layer { Layer }
+import ../art/sheet { Plot }
+import ../art/tile_art { Swatch }
+import ../rules/square { Square, neighbor, reference }
+import ./hand
+import ./session
+
+pub view Board() {
+  <svg
+    class="map"
+    class.holding={hand.held is not none}
+    viewBox="-26 -26 852 652"
+    role="group"
+    aria-label="Map of {session.atlas.name}"
+  >
+    <Layer atlas={session.atlas} survey={session.survey} tiles={session.tiles} era={session.era}/>
+    <Margins/>
+    <Squares/>
+  </svg>
+}
+
+view Margins() {
+  <g class="margins" aria-hidden="true">
+    for x, letter in ["A", "B", "C", "D", "E", "F", "G", "H"] key x {
+      <text x={session.survey.plots[x].middle.x} y="-19">{letter}</text>
+    }
+    for y in 0..6 {
+      <text x="-20" y={session.survey.plots[y * 8].middle.y}>"{y + 1}"</text>
+    }
+  </g>
+}
+
+// The Tab key stops at just one square, and the arrow keys move among them.
+view Squares() {
+  var cursor: Square = 0
+
+  fn move_cursor(event: KeyEvent) {
+    (dx, dy) = match event.key {
+      "ArrowLeft" => (-1, 0)
+      "ArrowRight" => (1, 0)
+      "ArrowUp" => (0, -1)
+      "ArrowDown" => (0, 1)
+      else => return
+    }
+
+    event.prevent_default()
+    Window.focus("square-{reference(neighbor(@cursor, dx, dy) else return)}")
+  }
+
+  <g on.keydown={move_cursor(event)}>
+    for square, plot in session.survey.plots key square {
+      <SquareButton
+        square={square}
+        plot={plot}
+        has_cursor={square == @cursor}
+        on.arrive={@cursor = square}
+      />
+    }
+  </g>
+}
+
+view SquareButton(square: Square, plot: Plot, has_cursor: Bool, on.arrive) {
+  live name = "{reference(square)}: {session.tiles[square].label}"
+  live cover = if session.era.newer() is some(next) {
+    ", beneath {session.game.at(next, square).phrase()}"
+  } else {
+    ""
+  }
+
+  live fits = hand.can_lay_on(square)
+  live is_laid = session.game.history[square].laid(session.era) is not none
+
+  <g
+    id="square-{reference(square)}"
+    class="square"
+    class.fits={@fits}
+    class.laid={@is_laid and not session.is_complete}
+    class.selected={hand.selected == square}
+    role="button"
+    tabindex={if has_cursor { 0 } else { -1 }}
+    aria-label={if @fits { "{@name} (fits)" } else { @name }}
+    data-tip="{@name}{@cover}"
+    on.focus={on.arrive()}
+    on.click={hand.touch(square)}
+    on.keydown.enter={hand.touch(square)}
+    on.keydown.space.prevent={hand.touch(square)}
+    on.keydown.delete={session.lift(square)}
+  >
+    <path d={plot.outline}/>
+    if @fits and hand.held is some(tile) {
+      <g class="preview" transform="translate({plot.middle.text()}) scale(.8) translate(-46 -46)">
+        <Swatch tile={tile}/>
+      </g>
+    }
+  </g>
+}

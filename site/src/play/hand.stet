@@ -1,0 +1,49 @@
+// What the player is holding and looking at.
+import ../rules/era { Era }
+import ../rules/game { Placement }
+import ../rules/square { Square }
+import ../rules/tile { Tile }
+import ./session
+
+var picked: Tile? = none
+
+// A tile leaves the hand when the tray runs out of it.
+pub live held: Tile? = if @picked is some(tile) and session.game.left(session.era, tile) > 0 {
+  tile
+} else {
+  none
+}
+
+pub var selected: Square? = none
+
+pub fn pick_up(tile: Tile) {
+  @picked = tile
+  session.hush()
+}
+
+pub fn put_down() {
+  @picked = none
+  session.hush()
+}
+
+pub fn toggle(tile: Tile) {
+  if @held == tile { put_down() } else { pick_up(tile) }
+}
+
+pub fn go_to(era: Era) {
+  @picked = none
+  session.show_era(era)
+}
+
+pub fn can_lay_on(square: Square) -> Bool {
+  tile = @held else return false
+  session.game.refusal(Placement { era: session.era, square, tile }) is none
+}
+
+// Lays the tile that's held, or with an empty hand just looks at the square.
+pub fn touch(square: Square) {
+  @selected = square
+  tile = @held else return put_down()
+  session.lay(Placement { era: session.era, square, tile })
+  @picked = @held
+}

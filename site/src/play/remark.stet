@@ -1,0 +1,53 @@
+// What the page says about a move.
+import ../founding/atlas { Atlas }
+import ../rules/change
+import ../rules/game { Game, Placement, Refusal, placements }
+import ../rules/square { reference }
+
+pub type Tone = plain | found | refused
+
+pub data Remark { text: Text, tone: Tone = :plain }
+
+pub fn on_refusal(game: Game, move: Placement, refusal: Refusal) -> Remark {
+  noun = move.tile.noun()
+  text = match refusal {
+    :already_there => "You already have {move.tile.phrase()} at {reference(move.square)}."
+    :none_left => "The tray has run out of that tile."
+    :does_not_fit => {
+      next = move.era.newer() else :today
+      "The {noun} can't turn into the {game.at(next, move.square).noun()} at {reference(move.square)}."
+    }
+  }
+
+  Remark { text, tone: :refused }
+}
+
+// Tells of any oddity that the move explained, and otherwise of the change that it implies.
+pub fn on_laying(atlas: Atlas, before: Game, after: Game, move: Placement) -> Remark {
+  for site in atlas.plan.sites {
+    if site.oddity().is_explained(after.history)
+        and not site.oddity().is_explained(before.history) {
+      return Remark { text: "Explained! {atlas.tell(site.story.answer)}", tone: :found }
+    }
+  }
+
+  above = after.at(move.era.newer() else :today, move.square)
+  told = change.sentence(move.tile, above) else "The {move.tile.noun()} stayed the same."
+  Remark { text: told + knock_on(before, after, move) }
+}
+
+pub fn on_lifting(before: Game, after: Game, move: Placement) -> Remark {
+  Remark {
+    text: "You lifted the {move.tile.noun()} from {reference(move.square)}."
+      + knock_on(before, after, move),
+  }
+}
+
+// Older tiles are out of sight, so the player is told if a move sends any back.
+fn knock_on(before: Game, after: Game, move: Placement) -> Text {
+  kept = placements(after.history)
+  returned = placements(before.history)
+    .count(laid => laid.era.is_older_than(move.era) and not kept.has(laid))
+  if returned == 0 { return "" }
+  " That sent {returned.with_noun("older tile", "older tiles")} back to the tray."
+}

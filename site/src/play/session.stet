@@ -1,0 +1,58 @@
+// The town that's open, the player's game in it, and the era that's showing.
+import ../art/sheet { Sheet }
+import ../founding/atlas { Charter, found }
+import ../rules/era { Era }
+import ../rules/game { Game, Placement, placements }
+import ../rules/square { Square }
+import ../rules/trail
+import ./remark { Remark }
+
+pub live charter = Charter { scale: :village, number: 2 }
+pub live atlas = found(@charter)
+pub live survey = Sheet(@atlas)
+
+// The game is always rebuilt from its moves, so nothing that's kept here can break a rule.
+var moves: List<Placement> = []
+pub live game = Game.replay(@atlas.town, @moves)
+
+pub live frontier = trail.frontier(@game)
+pub live is_complete = @frontier is none
+pub live deepest = @frontier else :beginning
+
+var chosen_era = Era.today
+pub live era = if @chosen_era.is_older_than(@deepest) { @deepest } else { @chosen_era }
+pub live tiles = @game.history.map(column => column.at(@era))
+
+pub var last_remark: Remark? = none
+
+pub fn show_era(wanted: Era) {
+  if wanted.is_older_than(@deepest) { return }
+  @chosen_era = wanted
+  @last_remark = none
+}
+
+pub fn lay(move: Placement) {
+  before = @game
+  var after = copy before
+  after.lay(move) catch refusal {
+    @last_remark = remark.on_refusal(before, move, refusal)
+    return
+  }
+
+  keep(after, remark.on_laying(@atlas, before, after, move))
+}
+
+pub fn lift(square: Square) {
+  before = @game
+  tile = before.history[square].laid(@era) else return
+  var after = copy before
+  after.lift(@era, square) catch _ { return }
+  keep(after, remark.on_lifting(before, after, Placement { era: @era, square, tile }))
+}
+
+fn keep(after: Game, said: Remark) {
+  @moves = placements(after.history)
+  @last_remark = said
+}
+
+pub fn hush() { @last_remark = none }

@@ -1,0 +1,108 @@
+// The era's tiles, and the line that says what's going on.
+import icons { Icon }
+import ../art/tile_art { Swatch }
+import ../rules/change { predecessors, sentence, successors }
+import ../rules/era { Era }
+import ../rules/square { Square, reference }
+import ../rules/tile { Tile }
+import ./hand
+import ./session
+
+pub view Tray() {
+  live kinds = session.atlas.town.tray(session.era)
+
+  <section class="tray" aria-label="Tray">
+    if session.era == :today {
+      <p class="tray-note">
+        <strong>"Something is odd about {session.atlas.name}. "</strong>
+        "Dig down, and lay older tiles beneath it until every bend and name has its reason."
+      </p>
+    } else if @kinds.is_empty() {
+      <p class="tray-note">"The archives have no tiles for {session.era.date}."</p>
+    } else {
+      <div class="tray-tiles">
+        for tile in @kinds { <TileButton tile={tile}/> }
+      </div>
+    }
+    if session.era.older() is some(older) {
+      <button
+        class="primary dig"
+        disabled={older.is_older_than(session.deepest)}
+        on.click={hand.go_to(older)}
+      >
+        <Icon name={icons.shovel}/>"Dig down to {older.date}"
+      </button>
+    }
+  </section>
+}
+
+view TileButton(tile: Tile) {
+  live left = session.game.left(session.era, tile)
+
+  <button
+    class="plain tray-tile"
+    aria-label="{tile.label}, {@left} left"
+    aria-pressed={hand.held == tile}
+    disabled={@left == 0}
+    on.click={hand.toggle(tile)}
+  >
+    <Swatch tile={tile}/>
+    <span class="count">"{@left}"</span>
+    <span class="label">{tile.label}</span>
+  </button>
+}
+
+pub view Commentary() {
+  <div class="commentary">
+    <p role="status">
+      if session.last_remark is some(remark) {
+        <span class="remark-{remark.tone.name}">{remark.text}</span>
+      } else if hand.held is some(tile) {
+        <Lineage tile={tile}/>
+      } else if hand.selected is some(square) {
+        <About square={square}/>
+      } else {
+        {advice(session.era, session.deepest)}
+      }
+    </p>
+    if hand.selected is some(square)
+        and session.game.history[square].laid(session.era) is some(tile) {
+      <button class="small" on.click={session.lift(square)}>"Lift the {tile.noun()}"</button>
+    }
+  </div>
+}
+
+fn advice(era: Era, deepest: Era) -> Text {
+  if era == :today {
+    return "Choose an oddity to see its evidence, or a square to see what's there."
+  }
+
+  if era == deepest {
+    return "Pick a tile, and lay it beneath something that it could have turned into."
+  }
+
+  "Every trail holds in {era.date}, so you can dig deeper."
+}
+
+// What a tile can become says where it fits, and where it can come from says which trail it's for.
+view Lineage(tile: Tile) {
+  live futures = successors(tile).filter(newer => newer.stands_in(session.era.newer() else :today))
+  live pasts = predecessors(tile).filter(older => older.first.is_older_than(session.era))
+
+  <strong>{tile.label}</strong>
+  if not @futures.is_empty() { " can turn into: {nouns(@futures)}." } else { " stays the same." }
+  if not @pasts.is_empty() {
+    <span class="muted">" It can come from: {nouns(@pasts)}."</span>
+  }
+}
+
+fn nouns(tiles: [Tile]) -> Text { tiles.map(tile => tile.noun()).join(", ") }
+
+view About(square: Square) {
+  live tile = session.tiles[square]
+
+  <strong>"{reference(square)}: {@tile.label}."</strong>
+  if session.era.newer() is some(next) {
+    " {sentence(@tile, session.game.at(next, square)) else "Nothing changed here before the next era."}"
+  }
+}
