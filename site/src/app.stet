@@ -2,6 +2,7 @@
 import widgets/tooltips
 import ./art/tile_art
 import ./play/board { Board }
+import ./play/casebook { Casebook }
 import ./play/session
 import ./play/tray { Commentary, Tray }
 
@@ -16,6 +17,7 @@ view Page() {
       <Commentary/>
       <Tray/>
     </main>
+    <Casebook/>
     <tile_art.Definitions/>
     <tooltips.Tooltips delay={500ms}/>
   </div>

@@ -3,6 +3,7 @@ import ../art/layer { Layer }
 import ../art/sheet { Plot }
 import ../art/tile_art { Swatch }
 import ../rules/square { Square, neighbor, reference }
+import ./casebook { Pins, Places }
 import ./hand
 import ./session
 
@@ -17,6 +18,8 @@ pub view Board() {
     <Layer atlas={session.atlas} survey={session.survey} tiles={session.tiles} era={session.era}/>
     <Margins/>
     <Squares/>
+    <Places/>
+    <Pins/>
   </svg>
 }
 

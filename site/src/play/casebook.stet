@@ -1,0 +1,124 @@
+// The list of oddities, and their pins on the map.
+import ../founding/plan { Site }
+import ../rules/square { reference }
+import ../rules/trail { next_era }
+import ./session
+
+// How an oddity stands in the era that's showing.
+type Standing = waiting | deeper | explained
+
+data Case { key number: Int, site: Site, standing: Standing }
+
+live cases = List.filled_by(session.atlas.plan.sites.size, at => {
+  site = session.atlas.plan.sites[at]
+  standing: Standing = match next_era(session.game, site.oddity()) {
+    none => :explained
+    some(era) if era == session.era => :waiting
+    some(_) => :deeper
+  }
+
+  Case { number: at + 1, site, standing }
+})
+
+var chosen: Int? = none
+var pointed_at: Int? = none
+
+fn choose(number: Int) {
+  @chosen = if @chosen == number { none } else { number }
+}
+
+pub view Casebook() {
+  live explained = @cases.count(case => case.standing == :explained)
+
+  <aside class="notebook light" aria-label="Oddities">
+    <header>
+      <h2>"Oddities"</h2>
+      <p class="tally">"{@explained} of {@cases.size} explained"</p>
+    </header>
+    for standing in Standing.all {
+      group = @cases.filter(case => case.standing == standing)
+      if group.is_empty() { continue }
+      <section class="cases-{standing.name}">
+        <h3>{heading(standing)}</h3>
+        <ul>
+          for case in group { <Card case={case}/> }
+        </ul>
+      </section>
+    }
+  </aside>
+}
+
+fn heading(standing: Standing) -> Text {
+  match standing {
+    :waiting => "Needs a tile in {session.era.date}"
+    :deeper if session.era == :today => "Still a mystery"
+    :deeper => "The trail leads deeper"
+    :explained => "Explained"
+  }
+}
+
+view Card(case: Case) {
+  live story = case.site.story
+  live is_chosen = @chosen == case.number
+
+  <li
+    id="case-{case.number}"
+    class="case"
+    class.chosen={@is_chosen}
+    on.pointerenter={if not event.touch { @pointed_at = case.number }}
+    on.pointerleave={@pointed_at = none}
+  >
+    <button class="plain" aria-expanded={@is_chosen} on.click={choose(case.number)}>
+      <span class="disc standing-{case.standing.name}">"{case.number}"</span>
+      <span class="question">{session.atlas.tell(@story.question)}</span>
+    </button>
+    if case.standing == :explained {
+      <p class="answer">{session.atlas.tell(@story.answer)}</p>
+    } else if @is_chosen or case.standing == :waiting {
+      <p class="evidence">{@story.evidence}</p>
+    }
+    if @is_chosen {
+      <footer><span class="place">{whereabouts(case.site)}</span></footer>
+    }
+  </li>
+}
+
+fn whereabouts(site: Site) -> Text {
+  references = site.place.map(square => reference(square))
+  match site.oddity().extent {
+    :somewhere => "At {references.join(" or ")}"
+    :all_along => "All along {references.join(", ")}"
+  }
+}
+
+// Outlines the place of the oddity that's being read.
+pub view Places() {
+  <g class="places" aria-hidden="true">
+    for case in @cases if case.number == (@pointed_at else @chosen) {
+      for square in case.site.place {
+        <path data-square={reference(square)} d={session.survey.plots[square].outline}/>
+      }
+    }
+  </g>
+}
+
+// The pins repeat the list's buttons, so they're left out of the Tab order.
+pub view Pins() {
+  <g class="pins" aria-hidden="true">
+    for case in @cases {
+      <g
+        class="pin standing-{case.standing.name}"
+        transform="translate({session.survey.warp.spot(case.site.pin).text()})"
+        data-tip={session.atlas.tell(case.site.story.question)}
+        on.click={
+          choose(case.number)
+          await next_draw()
+          Window.scroll_into_view("case-{case.number}")
+        }
+      >
+        <circle r="11"/>
+        <text>"{case.number}"</text>
+      </g>
+    }
+  </g>
+}

@@ -1,0 +1,64 @@
+import test_tabs { BrowserTab, css, open_tab }
+import ../helpers { commentary, dig, lay, river_course, settle_1880 }
+
+with test_tabs
+
+fn numbers(tab: BrowserTab, standing: Str) -> List<Text> {
+  tab.texts(css(".cases-{standing} .disc"))
+}
+
+test "the modern town poses its questions" {
+  tab = open_tab("/")
+  expect tab.texts(css(".question")) == [
+    "Why is there a Station Road, with no railway for miles?",
+    "Why does the High Street curve around nothing?",
+    "Why does the parish boundary wander through back gardens?",
+    "Why is there a Ferry Lane so far from water?",
+    "Why does the name Norchester end in “chester”?",
+    "Who were the Nine Maidens?",
+  ]
+  expect tab.texts(css(".tally")) == ["0 of 6 explained"]
+}
+
+test "an oddity waits for a tile, leads deeper, and is explained" {
+  tab = open_tab("/")
+  dig(tab)
+  expect numbers(tab, "waiting") == ["1", "2"] and numbers(tab, "deeper") == ["3", "4", "5", "6"]
+  lay(tab, "Bog", ["C4"])
+  lay(tab, "Station", ["D5"])
+  expect commentary(tab) == "Explained! The railway came, and Station Road was laid out to meet it."
+  expect numbers(tab, "waiting") == [] and numbers(tab, "explained") == ["1"]
+  expect tab.texts(css(".pin.standing-explained")) == ["1"]
+  expect tab.texts(css(".tally")) == ["1 of 6 explained"]
+}
+
+test "the right cause in the wrong place explains nothing" {
+  tab = open_tab("/")
+  dig(tab)
+  lay(tab, "Station", ["B3"])
+  expect commentary(tab) == "The station closed, and was pulled down for a car park."
+  expect numbers(tab, "explained") == [] and numbers(tab, "waiting") == ["1", "2"]
+}
+
+test "a river with a gap in it explains nothing" {
+  tab = open_tab("/")
+  settle_1880(tab)
+  dig(tab)
+  lay(tab, "River", river_course[..6])
+  expect numbers(tab, "waiting") == ["2", "3"]
+  tab.click(helpers.square("G6"))
+  expect numbers(tab, "explained") == ["1", "3"]
+}
+
+test "choosing an oddity gives its evidence, and outlines its place" {
+  tab = open_tab("/")
+  expect tab.count(css(".places path")) == 0
+  tab.click(css(".pin", text: "1"))
+  expect tab.texts(css(".evidence")) == ["A timetable of 1880 promises six trains a day."]
+  expect tab.texts(css(".place")) == ["At D5 or D6"]
+  expect tab.count(css(".places path")) == 2
+  expect tab.count(css(".places [data-square=D5], .places [data-square=D6]")) == 2
+
+  tab.click(css("#case-3 > button"))
+  expect tab.texts(css(".place")) == ["All along F1, F2, F3, G3, G4, G5, G6"]
+}
