@@ -4,6 +4,7 @@
 @import "./styles/desk.css";
 @import "./styles/board.css";
 @import "./styles/tray.css";
+@import "./styles/strata.css";
 @import "./styles/notebook.css";
 
 @palette { color: #b4532a; gray: warm }

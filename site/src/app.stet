@@ -2,16 +2,18 @@
 import widgets/tooltips
 import ./art/tile_art
 import ./play/board { Board }
+import ./play/calendar { Calendar }
 import ./play/casebook { Casebook }
-import ./play/session
+import ./play/strata { Strata }
 import ./play/tray { Commentary, Tray }
 
 view Page() {
   <div class="desk dark">
     <header>
       <h1>"A Town Built Backward"</h1>
-      <h2 class="calendar">{session.atlas.name}" "<span class="year">{session.era.date}</span></h2>
+      <Calendar/>
     </header>
+    <Strata/>
     <main>
       <Board/>
       <Commentary/>

@@ -1,0 +1,55 @@
+import test_tabs { BrowserTab, css, open_tab, role, wait }
+import ../helpers { dig, drawn_on, lay, reach_the_beginning, settle_1700, settle_1880, square }
+
+with test_tabs
+
+fn eras_settled(tab: BrowserTab) -> Text? { tab.attribute(css(".depth"), "aria-valuenow") }
+
+fn open_layers(tab: BrowserTab) -> List<Text> { tab.texts(css(".stratum:enabled .date")) }
+
+test "each era that's settled opens the next, and fills the progress bar" {
+  tab = open_tab("/")
+  expect open_layers(tab) == ["Today", "1880"] and eras_settled(tab) == "0"
+  settle_1880(tab)
+  expect open_layers(tab) == ["Today", "1880", "1700"] and eras_settled(tab) == "1"
+  settle_1700(tab)
+  expect open_layers(tab) == ["Today", "1880", "1700", "1300"] and eras_settled(tab) == "2"
+}
+
+test "breaking a trail closes the layers beneath, and mending it opens them as they were" {
+  tab = open_tab("/")
+  reach_the_beginning(tab)
+  expect eras_settled(tab) == "5"
+  tab.click("1880")
+  tab.click(square("D5"))
+  tab.click("Lift the station")
+  expect open_layers(tab) == ["Today", "1880"] and eras_settled(tab) == "0"
+  lay(tab, "Station", ["D5"])
+  expect eras_settled(tab) == "5" and drawn_on(tab, "D5") == "station"
+}
+
+test "the layers show a core through the selected square" {
+  tab = open_tab("/")
+  settle_1880(tab)
+  settle_1700(tab)
+  expect tab.texts(css(".core")) == ["Empty square", "Bog", "Pond", "Meadow"]
+}
+
+test "the calendar runs backward to the era's date" {
+  tab = open_tab("/")
+  expect tab.texts(css(".calendar")) == ["Norchester Today"]
+  dig(tab)
+  wait(300ms)
+  expect tab.texts(css(".year"))[0].to_int() is some(year) and 1880 < year < 2027
+  wait(1s)
+  expect tab.texts(css(".year")) == ["1880"]
+}
+
+test "the calendar turns back if it's interrupted" {
+  tab = open_tab("/")
+  dig(tab)
+  wait(300ms)
+  tab.click("Today")
+  wait(1s)
+  expect tab.texts(css(".year")) == ["Today"]
+}
