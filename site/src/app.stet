@@ -4,6 +4,8 @@ import ./art/tile_art
 import ./play/board { Board }
 import ./play/calendar { Calendar }
 import ./play/casebook { Casebook }
+import ./play/finale { Chronicle, Finale }
+import ./play/session
 import ./play/strata { Strata }
 import ./play/tray { Commentary, Tray }
 
@@ -17,9 +19,9 @@ view Page() {
     <main>
       <Board/>
       <Commentary/>
-      <Tray/>
+      if session.is_complete { <Finale/> } else { <Tray/> }
     </main>
-    <Casebook/>
+    if session.is_complete { <Chronicle/> } else { <Casebook/> }
     <tile_art.Definitions/>
     <tooltips.Tooltips delay={500ms}/>
   </div>

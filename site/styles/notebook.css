@@ -19,10 +19,16 @@
 .case .answer { color: #2f6135 }
 .case > footer { display: flex; gap: 8px; align-items: center; justify-content: space-between; margin: 4px 0 0 31px; color: #75603f; font-size: .8rem }
 
+.chapter { padding-bottom: 6px; border-radius: 8px; animation: settle .5s ease-out }
+.chapter h3 { padding-top: 8px; margin-top: 6px }
+.chapter[aria-current] { background: #fffaee; box-shadow: 0 0 0 1px #d8c7a2 }
+.chapter li { display: flex; gap: 9px; align-items: start; margin: 0; padding: 4px 8px; font: 1rem/1.3 var(--font-heading) }
+.chapter .cause .entry { font-weight: 700 }
+
 .standing-waiting { --pin: var(--rust) }
 .standing-deeper { --pin: #54443a }
 .standing-explained { --pin: var(--moss) }
-.disc { flex: none; width: 22px; border-radius: 50%; background: var(--pin); color: #fff; font-size: .78rem; font-weight: 700; line-height: 22px; text-align: center }
+.disc { flex: none; width: 22px; border-radius: 50%; background: var(--pin); color: #fff; font: 700 .78rem/22px var(--font-sans); text-align: center }
 
 .pin { cursor: pointer }
 .pin circle { fill: var(--pin); stroke: #fff; stroke-width: 2; transition: fill .3s }

@@ -72,13 +72,12 @@ view SquareButton(square: Square, plot: Plot, has_cursor: Bool, on.arrive) {
   }
 
   live fits = hand.can_lay_on(square)
-  live is_laid = session.game.history[square].laid(session.era) is not none
 
   <g
     id="square-{reference(square)}"
     class="square"
     class.fits={@fits}
-    class.laid={@is_laid and not session.is_complete}
+    class.laid={session.liftable(square) is not none}
     class.selected={hand.selected == square}
     role="button"
     tabindex={if has_cursor { 0 } else { -1 }}

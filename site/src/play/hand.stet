@@ -3,15 +3,16 @@ import ../rules/era { Era }
 import ../rules/game { Placement }
 import ../rules/square { Square }
 import ../rules/tile { Tile }
+import ./playback
 import ./session
 
 var picked: Tile? = none
 
 // A tile leaves the hand when the tray runs out of it.
-pub live held: Tile? = if @picked is some(tile) and session.game.left(session.era, tile) > 0 {
-  tile
-} else {
-  none
+pub live held: Tile? = if @picked is some(tile) and is_on_offer(tile) { tile } else { none }
+
+fn is_on_offer(tile: Tile) -> Bool {
+  not session.is_complete and session.game.left(session.era, tile) > 0
 }
 
 pub var selected: Square? = none
@@ -32,7 +33,13 @@ pub fn toggle(tile: Tile) {
 
 pub fn go_to(era: Era) {
   @picked = none
+  playback.pause()
   session.show_era(era)
+}
+
+pub fn dig_to(era: Era) {
+  @selected = none
+  go_to(era)
 }
 
 pub fn can_lay_on(square: Square) -> Bool {

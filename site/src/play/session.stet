@@ -4,7 +4,9 @@ import ../founding/atlas { Charter, found }
 import ../rules/era { Era }
 import ../rules/game { Game, Placement, placements }
 import ../rules/square { Square }
+import ../rules/tile { Tile }
 import ../rules/trail
+import ./playback
 import ./remark { Remark }
 
 pub live charter = Charter { scale: :village, number: 2 }
@@ -25,9 +27,12 @@ pub live tiles = @game.history.map(column => column.at(@era))
 
 pub var last_remark: Remark? = none
 
+pub fn turn_to(wanted: Era) {
+  if not wanted.is_older_than(@deepest) { @chosen_era = wanted }
+}
+
 pub fn show_era(wanted: Era) {
-  if wanted.is_older_than(@deepest) { return }
-  @chosen_era = wanted
+  turn_to(wanted)
   @last_remark = none
 }
 
@@ -42,9 +47,14 @@ pub fn lay(move: Placement) {
   keep(after, remark.on_laying(@atlas, before, after, move))
 }
 
+// The tile that the player could lift from a square. A finished history is left as it is.
+pub fn liftable(square: Square) -> Tile? {
+  if @is_complete { none } else { @game.history[square].laid(@era) }
+}
+
 pub fn lift(square: Square) {
   before = @game
-  tile = before.history[square].laid(@era) else return
+  tile = liftable(square) else return
   var after = copy before
   after.lift(@era, square) catch _ { return }
   keep(after, remark.on_lifting(before, after, Placement { era: @era, square, tile }))
@@ -53,6 +63,7 @@ pub fn lift(square: Square) {
 fn keep(after: Game, said: Remark) {
   @moves = placements(after.history)
   @last_remark = said
+  if @is_complete { playback.start_over() }
 }
 
 pub fn hush() { @last_remark = none }

@@ -2,7 +2,6 @@
 import icons { Icon }
 import ../art/tile_art { Swatch }
 import ../rules/change { predecessors, sentence, successors }
-import ../rules/era { Era }
 import ../rules/square { Square, reference }
 import ../rules/tile { Tile }
 import ./hand
@@ -28,7 +27,7 @@ pub view Tray() {
       <button
         class="primary dig"
         disabled={older.is_older_than(session.deepest)}
-        on.click={hand.go_to(older)}
+        on.click={hand.dig_to(older)}
       >
         <Icon name={icons.shovel}/>"Dig down to {older.date}"
       </button>
@@ -62,26 +61,30 @@ pub view Commentary() {
       } else if hand.selected is some(square) {
         <About square={square}/>
       } else {
-        {advice(session.era, session.deepest)}
+        {advice()}
       }
     </p>
-    if hand.selected is some(square)
-        and session.game.history[square].laid(session.era) is some(tile) {
+    if hand.selected is some(square) and session.liftable(square) is some(tile) {
       <button class="small" on.click={session.lift(square)}>"Lift the {tile.noun()}"</button>
     }
   </div>
 }
 
-fn advice(era: Era, deepest: Era) -> Text {
+fn advice() -> Text {
+  era = session.era
+  if session.is_complete {
+    return "Choose a layer to visit it, or a square to see what became of it."
+  }
+
   if era == :today {
     return "Choose an oddity to see its evidence, or a square to see what's there."
   }
 
-  if era == deepest {
-    return "Pick a tile, and lay it beneath something that it could have turned into."
+  if era != session.deepest {
+    return "Every trail holds in {era.date}, so you can dig deeper."
   }
 
-  "Every trail holds in {era.date}, so you can dig deeper."
+  "Pick a tile, and lay it beneath something that it could have turned into."
 }
 
 // What a tile can become says where it fits, and where it can come from says which trail it's for.

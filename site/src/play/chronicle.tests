@@ -1,0 +1,29 @@
+import ../founding/atlas { Charter, found }
+import ../rules/square { square_at }
+
+const norchester = found(Charter { scale: :village, number: 2 })
+
+fn told(history: History, era: Era) -> List<Text> {
+  entries(norchester, history, era).map(entry => "{entry.number} {entry.text}")
+}
+
+test "each era tells of its new causes, and then of what became of the old ones" {
+  expect told(norchester.town.past, :stuart) == [
+    "2 A pond was dug for the horses, and the High Street stepped round it.",
+    "3 A river wound past Norchester, and the parish ended at its bank.",
+    "4 The ferry stopped running, leaving only a river.",
+  ]
+  expect told(norchester.town.past, :victorian) == [
+    "1 The railway came, and Station Road was laid out to meet it.",
+    "2 The pond silted up into a bog.",
+    "3 The river was buried in a pipe beneath terraces.",
+  ]
+}
+
+test "the history that's told is the player's, where that differs from the town's own" {
+  var history = norchester.town.past
+  (own, other) = (square_at(1, 1) else return, square_at(1, 0) else return)
+  history[own] = history[own].with_tile(:roman, :wood)
+  history[other] = history[other].with_tile(:victorian, :hollow).with_tile(:beginning, :stones)
+  expect told(history, :roman).has("6 The stone circle was dragged away, leaving a hollow.")
+}

@@ -1,0 +1,55 @@
+// What takes the place of the tray and the oddities once the history is complete.
+import icons { Icon }
+import ../rules/era { Era }
+import ../rules/game { placements }
+import ./chronicle
+import ./playback
+import ./session
+
+pub view Finale() {
+  live tiles = placements(session.game.history).size
+
+  <section class="tray finale" aria-label="Finished">
+    <p class="tray-note">
+      <strong>"{session.atlas.name} makes sense at last. "</strong>
+      "You explained its {session.atlas.town.oddities.size} oddities with {@tiles} tiles."
+    </p>
+    <button on.click={if playback.is_playing { playback.pause() } else { playback.resume() }}>
+      if playback.is_playing {
+        <Icon name={icons.pause}/>"Pause"
+      } else {
+        <Icon name={icons.play}/>"Play"
+      }
+    </button>
+  </section>
+}
+
+// Each era is written above the one before, as its layer lies above that one's.
+pub view Chronicle() {
+  <aside class="notebook light" aria-label="Chronicle">
+    <header><h2>"A history of {session.atlas.name}"</h2></header>
+    for era in Era.all {
+      if playback.is_playing and session.era.is_older_than(era) { continue }
+      <Chapter era={era}/>
+    }
+  </aside>
+}
+
+view Chapter(era: Era) {
+  live entries = chronicle.entries(session.atlas, session.game.history, era)
+
+  <section class="chapter" aria-current={if era == session.era { "step" }}>
+    <h3>"{era.date} · {era.title}"</h3>
+    <ul>
+      for entry in @entries {
+        <li class.cause={entry.is_cause}>
+          <span class="disc standing-{if entry.is_cause { "explained" } else { "deeper" }}">
+            "{entry.number}"
+          </span>
+          <span class="entry">{entry.text}</span>
+        </li>
+      }
+      if @entries.is_empty() { <li class="muted">"The centuries passed quietly."</li> }
+    </ul>
+  </section>
+}
