@@ -6,6 +6,7 @@
 @import "./styles/tray.css";
 @import "./styles/strata.css";
 @import "./styles/notebook.css";
+@import "./styles/dialogs.css";
 
 @palette { color: #b4532a; gray: warm }
 

@@ -1,4 +1,6 @@
 // A puzzle in which a modern town is explained by laying older and older tiles beneath it.
+import icons { Icon }
+import widgets/dialog
 import widgets/tooltips
 import ./art/tile_art
 import ./play/board { Board }
@@ -7,6 +9,7 @@ import ./play/casebook { Casebook }
 import ./play/finale { Chronicle, Finale }
 import ./play/session
 import ./play/strata { Strata }
+import ./play/towns
 import ./play/tray { Commentary, Tray }
 
 view Page() {
@@ -14,6 +17,9 @@ view Page() {
     <header>
       <h1>"A Town Built Backward"</h1>
       <Calendar/>
+      <div class="toolbar">
+        <button class="ghost" on.click={towns.open()}><Icon name={icons.map}/>"Towns"</button>
+      </div>
     </header>
     <Strata/>
     <main>
@@ -22,6 +28,8 @@ view Page() {
       if session.is_complete { <Finale/> } else { <Tray/> }
     </main>
     if session.is_complete { <Chronicle/> } else { <Casebook/> }
+    <towns.TownDialog/>
+    <dialog.ConfirmDialog/>
     <tile_art.Definitions/>
     <tooltips.Tooltips delay={500ms}/>
   </div>

@@ -24,3 +24,6 @@ h1, h2, h3 { font-family: var(--font-heading) }
 .year { display: inline-block; min-width: 4em; margin-left: .2em; color: var(--gold); text-align: left; font-variant-numeric: lining-nums tabular-nums }
 
 .desk > main { grid-area: main; display: grid; grid-template: minmax(0, 1fr) auto auto / minmax(0, 1fr); gap: 6px }
+
+.toolbar { display: flex; justify-content: end }
+.toolbar button { color: #e4d3b2 }

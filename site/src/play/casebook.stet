@@ -23,6 +23,13 @@ live cases = List.filled_by(session.atlas.plan.sites.size, at => {
 var chosen: Int? = none
 var pointed_at: Int? = none
 
+task close_for_a_new_town {
+  restart on session.charter
+
+  @chosen = none
+  @pointed_at = none
+}
+
 fn choose(number: Int) {
   @chosen = if @chosen == number { none } else { number }
 }

@@ -5,6 +5,7 @@ import ../rules/game { placements }
 import ./chronicle
 import ./playback
 import ./session
+import ./towns
 
 pub view Finale() {
   live tiles = placements(session.game.history).size
@@ -21,6 +22,7 @@ pub view Finale() {
         <Icon name={icons.play}/>"Play"
       }
     </button>
+    <button class="primary" on.click={towns.open()}>"Another town"</button>
   </section>
 }
 

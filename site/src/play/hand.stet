@@ -17,6 +17,13 @@ fn is_on_offer(tile: Tile) -> Bool {
 
 pub var selected: Square? = none
 
+task empty_for_a_new_town {
+  restart on session.charter
+
+  @picked = none
+  @selected = none
+}
+
 pub fn pick_up(tile: Tile) {
   @picked = tile
   session.hush()

@@ -1,4 +1,6 @@
 // The town that's open, the player's game in it, and the era that's showing.
+import router
+import storage
 import ../art/sheet { Sheet }
 import ../founding/atlas { Charter, found }
 import ../rules/era { Era }
@@ -8,14 +10,24 @@ import ../rules/tile { Tile }
 import ../rules/trail
 import ./playback
 import ./remark { Remark }
+import ./shelf { SavedGame, Shelf, read_slug }
 
-pub live charter = Charter { scale: :village, number: 2 }
+// The first town that anyone sees has the pond and the ferry, and a tile to lay in every era.
+const first_town = Charter { scale: :village, number: 2 }
+
+live slot = storage.slot("towns", Shelf {})
+
+// This is read just once, so that a move in another tab doesn't change the town in this one.
+var last_played = @slot.value.games.first()?.charter else first_town
+
+live link = router.query("town")
+pub live charter = @link.map(text => read_slug(text) else @last_played) else @last_played
 pub live atlas = found(@charter)
 pub live survey = Sheet(@atlas)
 
 // The game is always rebuilt from its moves, so nothing that's kept here can break a rule.
-var moves: List<Placement> = []
-pub live game = Game.replay(@atlas.town, @moves)
+pub live saved = @slot.value.game_for(@charter)
+pub live game = Game.replay(@atlas.town, @saved.moves)
 
 pub live frontier = trail.frontier(@game)
 pub live is_complete = @frontier is none
@@ -26,6 +38,19 @@ pub live era = if @chosen_era.is_older_than(@deepest) { @deepest } else { @chose
 pub live tiles = @game.history.map(column => column.at(@era))
 
 pub var last_remark: Remark? = none
+
+task open_town {
+  restart on @charter
+
+  playback.pause()
+  show_era(if @saved.moves.is_empty() or @is_complete { :today } else { @deepest })
+  if @link is some(text) and read_slug(text) is none {
+    @last_remark = Remark {
+      text: "That link doesn't name a town, so here is {@atlas.name}.",
+      tone: :refused,
+    }
+  }
+}
 
 pub fn turn_to(wanted: Era) {
   if not wanted.is_older_than(@deepest) { @chosen_era = wanted }
@@ -61,9 +86,16 @@ pub fn lift(square: Square) {
 }
 
 fn keep(after: Game, said: Remark) {
-  @moves = placements(after.history)
+  save(SavedGame { ..@saved, moves: placements(after.history) })
   @last_remark = said
   if @is_complete { playback.start_over() }
+}
+
+fn save(changed: SavedGame) { @slot.change(it => it.put(changed)) }
+
+pub fn start_again() {
+  save(SavedGame { charter: @charter })
+  show_era(:today)
 }
 
 pub fn hush() { @last_remark = none }

@@ -1,0 +1,21 @@
+test "a town's address leads back to it" (charter: Charter) {
+  expect read_slug(slug(charter)) == charter
+}
+
+test "a damaged address names no town" {
+  for text in ["", "city", "city-", "city-0", "city--4", "city-1000000", "hamlet-3", "city-3x"] {
+    expect read_slug(text) is none
+  }
+}
+
+test "the shelf keeps one game for each town, and forgets the oldest" {
+  var shelf = Shelf {}
+  for number in 1..=201 {
+    shelf.put(SavedGame { charter: Charter { scale: :city, number }, hints: 1 })
+  }
+
+  shelf.put(SavedGame { charter: Charter { scale: :city, number: 5 }, hints: 2 })
+  expect shelf.games.size == 200 and shelf.games[0].charter.number == 5
+  hints = [1, 2, 5].map(number => shelf.game_for(Charter { scale: :city, number }).hints)
+  expect hints == [0, 1, 2]
+}

@@ -1,0 +1,67 @@
+// The dialog for choosing another town, and for sharing this one or starting it again.
+import icons { Icon }
+import router
+import widgets/dialog
+import ../founding/atlas { Charter, Scale, most_towns }
+import ./session
+import ./shelf { slug }
+
+var is_open = false
+
+pub fn open() { @is_open = true }
+
+fn found_town(scale: Scale) {
+  @is_open = false
+  router.push("?town={slug(Charter { scale, number: 1 + Random.below(most_towns) })}")
+}
+
+table blurb(scale: Scale) -> Str {
+  :village => "Six oddities, with short trails."
+  :town    => "Nine oddities, and a lost wall."
+  :city    => "Eleven oddities, with long trails that want the same tiles."
+}
+
+pub view TownDialog() {
+  if @is_open {
+    <dialog.Dialog class="paper-dialog light" aria-label="Towns" on.close={@is_open = false}>
+      <header>
+        <h2>"Found another town"</h2>
+        <button class="ghost icon" aria-label="Close" on.click={@is_open = false}>
+          <Icon name={icons.x}/>
+        </button>
+      </header>
+      <div class="scales">
+        for scale in Scale.all {
+          <button class="plain" aria-label={scale.label} on.click={found_town(scale)}>
+            <strong>{scale.label}</strong>
+            <span>{blurb(scale)}</span>
+          </button>
+        }
+      </div>
+      <ThisTown/>
+    </dialog.Dialog>
+  }
+}
+
+view ThisTown() {
+  <h3>
+    "{session.atlas.name}, {session.charter.scale.label.lower_ascii()} no. {session.charter.number}"
+  </h3>
+  <p>
+    "Your tiles are saved in this browser. "
+    <a href="?town={slug(session.charter)}">"This link"</a>
+    " brings you back to them, and gives a friend the same town to explain."
+  </p>
+  <button
+    disabled={session.saved.moves.is_empty()}
+    on.click={
+      @is_open = false
+      question = "Lift every tile in {session.atlas.name}?"
+      if await dialog.confirm(question, accept: "Lift them all", is_destructive: true) {
+        session.start_again()
+      }
+    }
+  >
+    "Start this town again"
+  </button>
+}

@@ -1,0 +1,105 @@
+import test_tabs { BrowserTab, css, open_tab, wait }
+import ../helpers { commentary, dig, drawn_on, lay, reach_the_beginning, settle_1880, square }
+
+with test_tabs
+
+fn tally(tab: BrowserTab) -> Text { tab.texts(css(".tally")).join("") }
+
+fn era_shown(tab: BrowserTab) -> Text { tab.texts(css(".stratum[aria-current] .date")).join("") }
+
+test "a game is picked up where it was left" {
+  tab = open_tab("/")
+  settle_1880(tab)
+  tab.reload()
+  expect tally(tab) == "1 of 6 explained" and era_shown(tab) == "1700"
+  expect drawn_on(tab, "C4") == "bog"
+}
+
+test "each scale founds a town with as many oddities as it says, and Back returns to the old one" {
+  tab = open_tab("/")
+  settle_1880(tab)
+  for (label, count) in [("Village", 6), ("Market town", 9), ("City", 11)] {
+    tab.click("Towns")
+    tab.click(label)
+    expect tally(tab) == "0 of {count} explained" and era_shown(tab) == "Today"
+    expect tab.count(css(".square.selected")) == 0
+    tab.back()
+    expect tally(tab) == "1 of 6 explained"
+  }
+}
+
+test "a town's link gives a friend the same town, unplayed" {
+  tab = open_tab("/")
+  settle_1880(tab)
+  tab.click("Towns")
+  expect tab.attribute("This link", "href") == "?town=village-2"
+  friend = open_tab("/?town=village-2", browser: "friend")
+  expect friend.texts(css(".calendar")) == ["Norchester Today"]
+    and tally(friend) == "0 of 6 explained"
+}
+
+test "the page opens at the town that was played last" {
+  tab = open_tab("/?town=village-11")
+  dig(tab)
+  tab.click(helpers.tray_tile("Bog"))
+  tab.click(css(".square.fits:nth-child(1 of .fits)"))
+  expect open_tab("/").has_text(css(".calendar"), "Holford")
+}
+
+test "a damaged link says so, and opens a town anyway" {
+  tab = open_tab("/?town=atlantis")
+  expect commentary(tab) == "That link doesn't name a town, so here is Norchester."
+}
+
+test "starting again asks first" {
+  tab = open_tab("/")
+  settle_1880(tab)
+  tab.click("Towns")
+  tab.click("Start this town again")
+  tab.click("Cancel")
+  expect tally(tab) == "1 of 6 explained"
+  tab.click("Towns")
+  tab.click("Start this town again")
+  tab.click("Lift them all")
+  expect tally(tab) == "0 of 6 explained" and era_shown(tab) == "Today"
+}
+
+test "two tabs share one game, and one tray" {
+  (first, second) = (open_tab("/"), open_tab("/"))
+  dig(first)
+  dig(second)
+  second.click("Bog, 1 left")
+  lay(first, "Bog", ["C4"])
+  second.click(square("C1"))
+  lay(second, "Station", ["D5"])
+  for tab in [first, second] {
+    expect ["C4", "C1", "D5"].map(at => drawn_on(tab, at)) == ["bog", "park", "station"]
+  }
+}
+
+test "a saved game that was changed by hand can't break the rules" {
+  tab = open_tab("/")
+  settle_1880(tab)
+  saved = tab.stored(:local, "towns") else ""
+  tab.store(:local, "towns", saved.replace("bog", "castle"))
+  tab.reload()
+  expect drawn_on(tab, "C4") == "green" and drawn_on(tab, "D5") == "station"
+}
+
+test "the game goes on when the browser won't save it" {
+  tab = open_tab("/")
+  tab.set_storage_full(true)
+  settle_1880(tab)
+  expect drawn_on(tab, "C4") == "bog" and drawn_on(tab, "D5") == "station"
+}
+
+test "a history that's playing doesn't carry on in the next town" {
+  tab = open_tab("/")
+  reach_the_beginning(tab)
+  lay(tab, "Stone circle", ["B2"])
+  tab.click("Another town")
+  tab.click("City")
+  tab.back()
+  wait(5s)
+  expect era_shown(tab) == "Today" and tab.is_visible("Play")
+}
