@@ -16,6 +16,8 @@
 .cases-explained .question { font-weight: 400 }
 .case > p { margin: 2px 0 0 31px; font: .95rem/1.25 var(--font-heading) }
 .case .evidence { font-style: italic; color: #63513a }
+.case .lead { color: #a93c16; font: .8rem/1.3 var(--font-sans) }
+.case > footer button { flex: none }
 .case .answer { color: #2f6135 }
 .case > footer { display: flex; gap: 8px; align-items: center; justify-content: space-between; margin: 4px 0 0 31px; color: #75603f; font-size: .8rem }
 

@@ -4,6 +4,7 @@
 .commentary button { flex: none }
 .commentary .muted { color: #c4b193 }
 .remark-found { color: #b7e29b }
+.remark-hint { color: var(--gold) }
 .remark-refused { color: #ffab8f }
 
 .tray { display: flex; gap: 14px; align-items: center; box-sizing: border-box; min-height: 104px; padding: 4px 14px; border-radius: 12px; background: #352920; box-shadow: inset 0 2px 8px #0007 }

@@ -2,6 +2,7 @@
 import ../founding/plan { Site }
 import ../rules/square { reference }
 import ../rules/trail { next_era }
+import ./hand
 import ./session
 
 // How an oddity stands in the era that's showing.
@@ -84,8 +85,18 @@ view Card(case: Case) {
     } else if @is_chosen or case.standing == :waiting {
       <p class="evidence">{@story.evidence}</p>
     }
+    if case.standing == :waiting and @story.era() != session.era {
+      <p class="lead">"The cause is older. What was left of it by {session.era.date}?"</p>
+    }
     if @is_chosen {
-      <footer><span class="place">{whereabouts(case.site)}</span></footer>
+      <footer>
+        <span class="place">{whereabouts(case.site)}</span>
+        if case.standing == :waiting {
+          <button class="small" on.click={hand.take_hint(case.site.oddity())}>
+            "Ask for a hint"
+          </button>
+        }
+      </footer>
     }
   </li>
 }

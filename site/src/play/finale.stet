@@ -9,11 +9,16 @@ import ./towns
 
 pub view Finale() {
   live tiles = placements(session.game.history).size
+  live hints = if session.saved.hints == 0 {
+    "no hints"
+  } else {
+    session.saved.hints.with_noun("hint", "hints")
+  }
 
   <section class="tray finale" aria-label="Finished">
     <p class="tray-note">
       <strong>"{session.atlas.name} makes sense at last. "</strong>
-      "You explained its {session.atlas.town.oddities.size} oddities with {@tiles} tiles."
+      "You explained its {session.atlas.town.oddities.size} oddities with {@tiles} tiles and {@hints}."
     </p>
     <button on.click={if playback.is_playing { playback.pause() } else { playback.resume() }}>
       if playback.is_playing {

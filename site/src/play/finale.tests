@@ -17,7 +17,7 @@ test "the last explanation fills the progress bar, and the whole history plays f
   tab = finished_town()
   expect tab.attribute(css(".depth"), "aria-valuenow") == "6"
   expect tab.texts(css(".tray-note"))
-    == ["Norchester makes sense at last. You explained its 6 oddities with 15 tiles."]
+    == ["Norchester makes sense at last. You explained its 6 oddities with 15 tiles and no hints."]
   expect tab.texts(css(".chapter h3")) == ["1500 BC · The beginning"]
 
   var seen = List<Text>()

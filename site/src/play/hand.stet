@@ -1,9 +1,12 @@
 // What the player is holding and looking at.
 import ../rules/era { Era }
 import ../rules/game { Placement }
+import ../rules/hint { hint_for }
+import ../rules/oddity { Oddity }
 import ../rules/square { Square }
 import ../rules/tile { Tile }
 import ./playback
+import ./remark
 import ./session
 
 var picked: Tile? = none
@@ -47,6 +50,15 @@ pub fn go_to(era: Era) {
 pub fn dig_to(era: Era) {
   @selected = none
   go_to(era)
+}
+
+// Turns to the hint's era and square, and picks up its tile, but leaves the move to the player.
+pub fn take_hint(oddity: Oddity) {
+  step = hint_for(session.game, oddity) else return
+  go_to(step.placement().era)
+  @selected = step.placement().square
+  if step is :lay(move) { @picked = move.tile }
+  session.count_hint(remark.on_hint(step))
 }
 
 pub fn can_lay_on(square: Square) -> Bool {

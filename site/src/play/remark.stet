@@ -2,9 +2,10 @@
 import ../founding/atlas { Atlas }
 import ../rules/change
 import ../rules/game { Game, Placement, Refusal, placements }
+import ../rules/hint { Hint }
 import ../rules/square { reference }
 
-pub type Tone = plain | found | refused
+pub type Tone = plain | found | hint | refused
 
 pub data Remark { text: Text, tone: Tone = :plain }
 
@@ -41,6 +42,16 @@ pub fn on_lifting(before: Game, after: Game, move: Placement) -> Remark {
     text: "You lifted the {move.tile.noun()} from {reference(move.square)}."
       + knock_on(before, after, move),
   }
+}
+
+pub fn on_hint(step: Hint) -> Remark {
+  Placement { era, square, tile } = step.placement()
+  text = match step {
+    :lay(_) => "The archives show {tile.phrase()} at {reference(square)} in {era.date}."
+    :lift(_) => "The archives show no {tile.noun()} at {reference(square)} in {era.date}."
+  }
+
+  Remark { text, tone: :hint }
 }
 
 // Older tiles are out of sight, so the player is told if a move sends any back.

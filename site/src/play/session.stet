@@ -93,6 +93,11 @@ fn keep(after: Game, said: Remark) {
 
 fn save(changed: SavedGame) { @slot.change(it => it.put(changed)) }
 
+pub fn count_hint(said: Remark) {
+  save(SavedGame { ..@saved, hints: @saved.hints + 1 })
+  @last_remark = said
+}
+
 pub fn start_again() {
   save(SavedGame { charter: @charter })
   show_era(:today)

@@ -1,0 +1,51 @@
+import test_tabs { BrowserTab, css, open_tab }
+import ../helpers { commentary, dig, drawn_on, lay, square }
+
+with test_tabs
+
+fn ask_about(tab: BrowserTab, number: Str) {
+  if tab.count(css("#case-{number}.chosen")) == 0 { tab.click(css("#case-{number} > button")) }
+  tab.click("Ask for a hint")
+}
+
+test "an oddity with an older cause asks what was left of it" {
+  tab = open_tab("/")
+  dig(tab)
+  expect tab.texts(css(".lead")) == ["The cause is older. What was left of it by 1880?"]
+  expect tab.count(css("#case-2 .lead")) == 1
+}
+
+test "a hint names a tile and a square, and leaves the move to the player" {
+  tab = open_tab("/")
+  dig(tab)
+  ask_about(tab, "2")
+  expect commentary(tab) == "The archives show a bog at C4 in 1880."
+  expect drawn_on(tab, "C4") == "green"
+  tab.click(css(".square.selected"))
+  expect drawn_on(tab, "C4") == "bog"
+}
+
+test "a hint points out a misplaced tile" {
+  tab = open_tab("/")
+  dig(tab)
+  lay(tab, "Bog", ["C1"])
+  tab.click(square("A1"))
+  ask_about(tab, "2")
+  expect commentary(tab) == "The archives show no bog at C1 in 1880."
+  tab.click("Lift the bog")
+  expect drawn_on(tab, "C1") == "park"
+}
+
+test "a town can be finished on hints alone, which are counted" {
+  tab = open_tab("/")
+  while tab.count(css(".finale")) == 0 {
+    if tab.texts(css(".cases-waiting .disc")).first() is some(number) {
+      ask_about(tab, number)
+      tab.click(css(".square.selected"))
+    } else {
+      dig(tab)
+    }
+  }
+
+  expect tab.has_text(css(".finale"), "You explained its 6 oddities with 15 tiles and 15 hints.")
+}
