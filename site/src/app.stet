@@ -1,11 +1,11 @@
 // A puzzle in which a modern town is explained by laying older and older tiles beneath it.
-import icons { Icon }
 import widgets/dialog
 import widgets/tooltips
 import ./art/tile_art
 import ./play/board { Board }
 import ./play/calendar { Calendar }
 import ./play/casebook { Casebook }
+import ./play/commands
 import ./play/finale { Chronicle, Finale }
 import ./play/session
 import ./play/strata { Strata }
@@ -13,13 +13,11 @@ import ./play/towns
 import ./play/tray { Commentary, Tray }
 
 view Page() {
-  <div class="desk dark">
+  <div class="desk dark" on.keydown={commands.press(event)}>
     <header>
       <h1>"A Town Built Backward"</h1>
       <Calendar/>
-      <div class="toolbar">
-        <button class="ghost" on.click={towns.open()}><Icon name={icons.map}/>"Towns"</button>
-      </div>
+      <commands.Toolbar/>
     </header>
     <Strata/>
     <main>

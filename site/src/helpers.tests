@@ -16,6 +16,10 @@ pub fn dig(tab: BrowserTab) { tab.click(css(".dig")) }
 
 pub fn commentary(tab: BrowserTab) -> Text { tab.texts(css(".commentary p")).join("") }
 
+pub fn era_shown(tab: BrowserTab) -> Text {
+  tab.texts(css(".stratum[aria-current] .date")).join("")
+}
+
 // What the map draws on a square, as opposed to what the square's button says.
 pub fn drawn_on(tab: BrowserTab, reference: Str) -> Text? {
   tab.attribute(css(".tile[data-square='{reference}']"), "data-tile")

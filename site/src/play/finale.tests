@@ -1,5 +1,5 @@
 import test_tabs { BrowserTab, css, open_tab, wait }
-import ../helpers { commentary, drawn_on, lay, reach_the_beginning, square }
+import ../helpers { commentary, drawn_on, era_shown, lay, reach_the_beginning, square }
 
 with test_tabs
 
@@ -10,8 +10,6 @@ fn finished_town() -> BrowserTab {
   lay(tab, "Stone circle", ["B2"])
   tab
 }
-
-fn era_shown(tab: BrowserTab) -> Text { tab.texts(css(".stratum[aria-current] .date")).join("") }
 
 test "the last explanation fills the progress bar, and the whole history plays forward" {
   tab = finished_town()

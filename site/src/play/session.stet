@@ -1,6 +1,7 @@
 // The town that's open, the player's game in it, and the era that's showing.
 import router
 import storage
+import extra/undo
 import ../art/sheet { Sheet }
 import ../founding/atlas { Charter, found }
 import ../rules/era { Era }
@@ -15,7 +16,7 @@ import ./shelf { SavedGame, Shelf, read_slug }
 // The first town that anyone sees has the pond and the ferry, and a tile to lay in every era.
 const first_town = Charter { scale: :village, number: 2 }
 
-live slot = storage.slot("towns", Shelf {})
+live slot = storage.slot("towns", Shelf {}, on.outside_change: @steps.clear())
 
 // This is read just once, so that a move in another tab doesn't change the town in this one.
 var last_played = @slot.value.games.first()?.charter else first_town
@@ -37,12 +38,17 @@ var chosen_era = Era.today
 pub live era = if @chosen_era.is_older_than(@deepest) { @deepest } else { @chosen_era }
 pub live tiles = @game.history.map(column => column.at(@era))
 
+var steps = undo.History<List<Placement>>.new()
+pub live can_undo = @steps.can_undo()
+pub live can_redo = @steps.can_redo()
+
 pub var last_remark: Remark? = none
 
 task open_town {
   restart on @charter
 
   playback.pause()
+  @steps.clear()
   show_era(if @saved.moves.is_empty() or @is_complete { :today } else { @deepest })
   if @link is some(text) and read_slug(text) is none {
     @last_remark = Remark {
@@ -86,9 +92,32 @@ pub fn lift(square: Square) {
 }
 
 fn keep(after: Game, said: Remark) {
-  save(SavedGame { ..@saved, moves: placements(after.history) })
+  @steps.record(@saved.moves)
+  set_moves(placements(after.history))
   @last_remark = said
-  if @is_complete { playback.start_over() }
+}
+
+pub fn undo_move() {
+  var moves = copy @saved.moves
+  if @steps.undo(edit moves) { go_back_to(moves) }
+}
+
+pub fn redo_move() {
+  var moves = copy @saved.moves
+  if @steps.redo(edit moves) { go_back_to(moves) }
+}
+
+// Shows the newest era that differs, so that nothing is undone out of sight.
+fn go_back_to(moves: List<Placement>) {
+  changed = moves.filter(move => not @saved.moves.has(move))
+    + @saved.moves.filter(move => not moves.has(move))
+  @chosen_era = changed.min_by(move => move.era.depth())?.era else @era
+  set_moves(moves)
+}
+
+fn set_moves(moves: List<Placement>) {
+  save(SavedGame { ..@saved, moves })
+  if @is_complete { playback.start_over() } else { playback.pause() }
 }
 
 fn save(changed: SavedGame) { @slot.change(it => it.put(changed)) }
@@ -99,7 +128,8 @@ pub fn count_hint(said: Remark) {
 }
 
 pub fn start_again() {
-  save(SavedGame { charter: @charter })
+  @steps.record(@saved.moves)
+  set_moves([])
   show_era(:today)
 }
 

@@ -1,11 +1,11 @@
 import test_tabs { BrowserTab, css, open_tab, wait }
-import ../helpers { commentary, dig, drawn_on, lay, reach_the_beginning, settle_1880, square }
+import ../helpers {
+  commentary, dig, drawn_on, era_shown, lay, reach_the_beginning, settle_1880, square,
+}
 
 with test_tabs
 
 fn tally(tab: BrowserTab) -> Text { tab.texts(css(".tally")).join("") }
-
-fn era_shown(tab: BrowserTab) -> Text { tab.texts(css(".stratum[aria-current] .date")).join("") }
 
 test "a game is picked up where it was left" {
   tab = open_tab("/")
