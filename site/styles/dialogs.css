@@ -8,3 +8,17 @@
 .scales button { display: grid; gap: 4px; align-content: start; padding: 14px; border: 1px solid #d8c7a2; border-radius: 10px; background: #fffaee; text-align: left; white-space: normal }
 .scales button:hover { border-color: var(--rust) }
 .scales strong { font: 700 1.2rem var(--font-heading); color: #a93c16 }
+
+.paper-dialog .book { height: min(56dvh, 560px); max-height: none; border-radius: 8px; background: #fff }
+.book td { padding-block: 4px; white-space: normal }
+.book em { font-family: var(--font-heading); font-size: 1rem }
+.tile-name { display: flex; gap: 8px; align-items: center; line-height: 1.2 }
+.tile-name .swatch { flex: none; width: 38px; height: 38px }
+.tile-name small { display: block; color: #75603f }
+
+.example { display: grid; grid-template-columns: repeat(4, 1fr); gap: 22px; max-width: 440px; width: 100%; margin-inline: auto }
+.example figure { position: relative; margin: 0; text-align: center }
+.example figure + figure::before { content: "←"; position: absolute; top: 26%; left: -22px; width: 22px; color: #75603f }
+.example .swatch { width: 100%; height: auto }
+.example strong { display: block }
+.paper-dialog li + li { margin-top: .4em }

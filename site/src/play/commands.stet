@@ -1,11 +1,13 @@
 // The toolbar, and the keys that do the same things.
 import icons { Icon }
 import widgets/shortcuts { Command }
+import ./book { Book }
+import ./guide { Guide }
 import ./hand
 import ./session
 import ./towns
 
-type Order = undo | redo | dig | climb | put_down
+type Order = undo | redo | dig | climb | put_down | open_book | open_guide
 
 pub const commands: List<Command<Order>> = [
   Command { id: :dig, label: "Go down a layer", keys: "d" },
@@ -13,9 +15,13 @@ pub const commands: List<Command<Order>> = [
   Command { id: :put_down, label: "Put the tile down", keys: "escape" },
   Command { id: :undo, label: "Undo", keys: "mod+z" },
   Command { id: :redo, label: "Redo", keys: "mod+shift+z" },
+  Command { id: :open_book, label: "Open the book of changes", keys: "c" },
+  Command { id: :open_guide, label: "How to play", keys: "?" },
 ]
 
 var listener = shortcuts.Listener()
+var is_book_open = false
+var is_guide_open = false
 
 pub fn press(event: KeyEvent) {
   if @listener.press(event, commands) is some(order) { obey(order) }
@@ -30,31 +36,33 @@ fn obey(order: Order) {
     :dig => hand.go_to(session.era.older() else return)
     :climb => hand.go_to(session.era.newer() else return)
     :put_down => hand.put_down()
+    :open_book => @is_book_open = true
+    :open_guide => @is_guide_open = true
   }
 }
 
 pub view Toolbar() {
   <div class="toolbar">
-    <button
-      class="ghost icon"
-      aria-label="Undo"
-      data-tip="Undo"
-      disabled={not session.can_undo}
-      on.click={obey(:undo)}
-    >
+    <IconButton label="Undo" disabled={not session.can_undo} on.click={obey(:undo)}>
       <Icon name={icons.undo_2}/>
-    </button>
-    <button
-      class="ghost icon"
-      aria-label="Redo"
-      data-tip="Redo"
-      disabled={not session.can_redo}
-      on.click={obey(:redo)}
-    >
+    </IconButton>
+    <IconButton label="Redo" disabled={not session.can_redo} on.click={obey(:redo)}>
       <Icon name={icons.redo_2}/>
+    </IconButton>
+    <button class="ghost" aria-label="Changes" on.click={obey(:open_book)}>
+      <Icon name={icons.book_open}/><span class="wide-only">"Changes"</span>
     </button>
     <button class="ghost" aria-label="Towns" on.click={towns.open()}>
       <Icon name={icons.map}/><span class="wide-only">"Towns"</span>
     </button>
+    <IconButton label="How to play" on.click={obey(:open_guide)}>
+      <Icon name={icons.circle_question_mark}/>
+    </IconButton>
   </div>
+  if @is_book_open { <Book on.close={@is_book_open = false}/> }
+  if @is_guide_open { <Guide on.close={@is_guide_open = false}/> }
+}
+
+view IconButton(label: Str, children: view(), ...button) {
+  <button class="ghost icon" aria-label={label} data-tip={label} ...>children()</button>
 }

@@ -1,8 +1,8 @@
 // The dialog for choosing another town, and for sharing this one or starting it again.
-import icons { Icon }
 import router
 import widgets/dialog
 import ../founding/atlas { Charter, Scale, most_towns }
+import ./paper { PaperDialog }
 import ./session
 import ./shelf { slug }
 
@@ -23,13 +23,7 @@ table blurb(scale: Scale) -> Str {
 
 pub view TownDialog() {
   if @is_open {
-    <dialog.Dialog class="paper-dialog light" aria-label="Towns" on.close={@is_open = false}>
-      <header>
-        <h2>"Found another town"</h2>
-        <button class="ghost icon" aria-label="Close" on.click={@is_open = false}>
-          <Icon name={icons.x}/>
-        </button>
-      </header>
+    <PaperDialog title="Found another town" on.close={@is_open = false}>
       <div class="scales">
         for scale in Scale.all {
           <button class="plain" aria-label={scale.label} on.click={found_town(scale)}>
@@ -39,7 +33,7 @@ pub view TownDialog() {
         }
       </div>
       <ThisTown/>
-    </dialog.Dialog>
+    </PaperDialog>
   }
 }
 

@@ -3,7 +3,7 @@ import ./era { Era }
 import ./tile { Tile }
 
 // How `older` turned into `newer`, in words that go between their names.
-table wording(older: Tile, newer: Tile) -> Str? {
+pub table wording(older: Tile, newer: Tile) -> Str? {
   :wood           | :field or :meadow         => "was cleared for"
   :wood           | :oak                      => "was felled, all but"
   :meadow         | :green or :park           => "was set aside as"
