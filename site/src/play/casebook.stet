@@ -1,7 +1,7 @@
 // The list of oddities, and their pins on the map.
 import ../founding/plan { Site }
 import ../rules/square { reference }
-import ../rules/trail { next_era }
+import ../rules/trail { can_carry_on, next_era }
 import ./hand
 import ./session
 
@@ -85,9 +85,7 @@ view Card(case: Case) {
     } else if @is_chosen or case.standing == :waiting {
       <p class="evidence">{@story.evidence}</p>
     }
-    if case.standing == :waiting and @story.era() != session.era {
-      <p class="lead">"The cause is older. What was left of it by {session.era.date}?"</p>
-    }
+    if case.standing == :waiting and lead(case.site) is some(text) { <p class="lead">{text}</p> }
     if @is_chosen {
       <footer>
         <span class="place">{whereabouts(case.site)}</span>
@@ -99,6 +97,15 @@ view Card(case: Case) {
       </footer>
     }
   </li>
+}
+
+fn lead(site: Site) -> Text? {
+  if not can_carry_on(session.game, site.oddity(), session.era) {
+    return "The tile for this has gone elsewhere. Lift it, or try another trail in a layer above."
+  }
+
+  if site.story.era() == session.era { return none }
+  "The cause is older. What was left by {session.era.date}?"
 }
 
 fn whereabouts(site: Site) -> Text {

@@ -62,3 +62,12 @@ test "choosing an oddity gives its evidence, and outlines its place" {
   tab.click(css("#case-3 > button"))
   expect tab.texts(css(".place")) == ["All along F1, F2, F3, G3, G4, G5, G6"]
 }
+
+test "an oddity says when its tile has been laid somewhere else" {
+  tab = open_tab("/")
+  dig(tab)
+  expect tab.count(css("#case-1 .lead")) == 0
+  lay(tab, "Station", ["B3"])
+  expect tab.texts(css("#case-1 .lead"))
+    == ["The tile for this has gone elsewhere. Lift it, or try another trail in a layer above."]
+}

@@ -11,7 +11,7 @@ fn ask_about(tab: BrowserTab, number: Str) {
 test "an oddity with an older cause asks what was left of it" {
   tab = open_tab("/")
   dig(tab)
-  expect tab.texts(css(".lead")) == ["The cause is older. What was left of it by 1880?"]
+  expect tab.texts(css(".lead")) == ["The cause is older. What was left by 1880?"]
   expect tab.count(css("#case-2 .lead")) == 1
 }
 

@@ -4,7 +4,7 @@
 // older trays could still carry it on from there to the cause.
 import ./change { leads_to }
 import ./era { Era, era_count }
-import ./game { Game }
+import ./game { Game, Placement }
 import ./oddity { Oddity }
 import ./tile { Tile }
 import ./town { Town }
@@ -35,6 +35,16 @@ pub fn next_era(game: Game, oddity: Oddity) -> Era? {
   if oddity.is_explained(game.history) { return none }
   Era.all.first_where(era => oddity.era.is_older_than(era) and not trail_holds(game, oddity, era))
     else oddity.era
+}
+
+// Whether some move in this era would carry the oddity's trail onto another of its squares. If none
+// would, the tile that it needs has been laid somewhere else.
+pub fn can_carry_on(game: Game, oddity: Oddity, era: Era) -> Bool {
+  promising = promising_tiles(game.town, oddity, era)
+  oddity.place.any(square => {
+    has_move = promising.any(tile => game.refusal(Placement { era, square, tile }) is none)
+    has_move and not promising.has(game.at(era, square))
+  })
 }
 
 // The oldest era that the player may dig down to, or none once the history is complete.

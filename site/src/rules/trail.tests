@@ -1,4 +1,3 @@
-import ./game { Placement }
 import ./samples {
   bog_move, castle_move, castle_oddity, mound_move, pond_move, pond_oddity, small_town, square_b,
   square_c,
@@ -35,4 +34,11 @@ test "a tile that can't lead back to the cause carries no trail" {
 test "either square of a place can carry the trail" {
   moves = [mound_move, castle_move].map(move => Placement { ..move, square: square_b + 1 })
   expect next_era(Game.replay(small_town(), moves), castle_oddity) is none
+}
+
+test "a trail can't be carried on while its tile is somewhere else" {
+  expect can_carry_on(Game(small_town()), pond_oddity, :victorian)
+  game = Game.replay(small_town(), [Placement { ..bog_move, square: square_c }])
+  expect not can_carry_on(game, pond_oddity, :victorian)
+  expect can_carry_on(game, castle_oddity, :victorian)
 }
