@@ -41,3 +41,8 @@
 /* A pin mustn't get between a tile and its square. */
 .holding .pins, .places { pointer-events: none }
 .places path { fill: var(--gold); fill-opacity: .2; stroke: var(--rust); stroke-width: 3; stroke-dasharray: 8 5; stroke-linejoin: round }
+
+.spotlights { pointer-events: none }
+.spotlights > * { animation: appear .8s ease-out backwards }
+.spotlights path { fill: none; stroke: #fffbe8; stroke-width: 4; stroke-linejoin: round; filter: drop-shadow(0 0 5px #d98e00) }
+@keyframes appear { from { opacity: 0 } }

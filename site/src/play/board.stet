@@ -4,6 +4,7 @@ import ../art/sheet { Plot }
 import ../art/tile_art { Swatch }
 import ../rules/square { Square, neighbor, reference }
 import ./casebook { Pins, Places }
+import ./finale { Spotlights }
 import ./hand
 import ./session
 
@@ -18,8 +19,12 @@ pub view Board() {
     <Layer atlas={session.atlas} survey={session.survey} tiles={session.tiles} era={session.era}/>
     <Margins/>
     <Squares/>
-    <Places/>
-    <Pins/>
+    if session.is_complete {
+      <Spotlights/>
+    } else {
+      <Places/>
+      <Pins/>
+    }
   </svg>
 }
 

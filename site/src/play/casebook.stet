@@ -131,19 +131,28 @@ pub view Places() {
 pub view Pins() {
   <g class="pins" aria-hidden="true">
     for case in @cases {
-      <g
-        class="pin standing-{case.standing.name}"
-        transform="translate({session.survey.warp.spot(case.site.pin).text()})"
-        data-tip={session.atlas.tell(case.site.story.question)}
+      <Pin
+        site={case.site}
+        number={case.number}
+        class="standing-{case.standing.name}"
         on.click={
           choose(case.number)
           await next_draw()
           Window.scroll_into_view("case-{case.number}")
         }
-      >
-        <circle r="11"/>
-        <text>"{case.number}"</text>
-      </g>
+      />
     }
+  </g>
+}
+
+pub view Pin(site: Site, number: Int, ...g) {
+  <g
+    class="pin"
+    transform="translate({session.survey.warp.spot(site.pin).text()})"
+    data-tip={session.atlas.tell(site.story.question)}
+    ...
+  >
+    <circle r="11"/>
+    <text>"{number}"</text>
   </g>
 }

@@ -2,7 +2,9 @@
 import icons { Icon }
 import ../rules/era { Era }
 import ../rules/game { placements }
-import ./chronicle
+import ../rules/square { reference }
+import ./casebook { Pin }
+import ./chronicle { Entry }
 import ./playback
 import ./session
 import ./towns
@@ -31,6 +33,25 @@ pub view Finale() {
   </section>
 }
 
+// Marks the squares that the chronicle is telling of.
+pub view Spotlights() {
+  <g class="spotlights" aria-hidden="true">
+    for entry in playback.news key (session.era, entry.number) {
+      site = session.atlas.plan.sites[entry.number - 1]
+      if site.oddity().extent == :somewhere {
+        for square in site.oddity().sites(session.game.history) {
+          <path data-square={reference(square)} d={session.survey.plots[square].outline}/>
+        }
+      }
+      <Pin site={site} number={entry.number} class="standing-{standing_of(entry)}"/>
+    }
+  </g>
+}
+
+fn standing_of(entry: Entry) -> Literal {
+  if entry.is_cause { "explained" } else { "deeper" }
+}
+
 // Each era is written above the one before, as its layer lies above that one's.
 pub view Chronicle() {
   <aside class="notebook light" aria-label="Chronicle">
@@ -50,9 +71,7 @@ view Chapter(era: Era) {
     <ul>
       for entry in @entries {
         <li class.cause={entry.is_cause}>
-          <span class="disc standing-{if entry.is_cause { "explained" } else { "deeper" }}">
-            "{entry.number}"
-          </span>
+          <span class="disc standing-{standing_of(entry)}">"{entry.number}"</span>
           <span class="entry">{entry.text}</span>
         </li>
       }

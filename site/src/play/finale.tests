@@ -71,3 +71,13 @@ test "a finished history can be looked at, but not picked apart" {
   tab.press_in(square("C4"), "delete")
   expect drawn_on(tab, "C4") == "pond" and tab.count(css(".commentary button")) == 0
 }
+
+test "the map and the commentary follow the chronicle" {
+  tab = finished_town()
+  wait(4s)
+  expect commentary(tab)
+    == "The legions built a fort. The Saxons would call it a ceaster, and so came Norchester."
+  expect tab.texts(css(".pin")) == ["5", "6"] and tab.texts(css(".pin.standing-explained")) == ["5"]
+  expect tab.count(css(".spotlights path")) == 2
+  expect tab.count(css(".spotlights [data-square=C3], .spotlights [data-square=B2]")) == 2
+}

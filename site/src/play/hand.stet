@@ -23,6 +23,10 @@ pub var selected: Square? = none
 task empty_for_a_new_town {
   restart on session.charter
 
+  look_away()
+}
+
+pub fn look_away() {
   @picked = none
   @selected = none
 }
@@ -48,7 +52,7 @@ pub fn go_to(era: Era) {
 }
 
 pub fn dig_to(era: Era) {
-  @selected = none
+  look_away()
   go_to(era)
 }
 

@@ -5,6 +5,7 @@ import ../rules/change { predecessors, sentence, successors }
 import ../rules/square { Square, reference }
 import ../rules/tile { Tile }
 import ./hand
+import ./playback
 import ./session
 
 pub view Tray() {
@@ -72,6 +73,10 @@ pub view Commentary() {
 
 fn advice() -> Text {
   era = session.era
+  if playback.is_playing {
+    return playback.news.first()?.text else "The centuries passed quietly."
+  }
+
   if session.is_complete {
     return "Choose a layer to visit it, or a square to see what became of it."
   }
