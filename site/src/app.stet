@@ -6,6 +6,7 @@ import ./play/board { Board }
 import ./play/calendar { Calendar }
 import ./play/casebook { Casebook }
 import ./play/commands
+import ./play/drag
 import ./play/finale { Chronicle, Finale }
 import ./play/session
 import ./play/strata { Strata }
@@ -13,7 +14,12 @@ import ./play/towns
 import ./play/tray { Commentary, Tray }
 
 view Page() {
-  <div class="desk dark" on.keydown={commands.press(event)}>
+  <div
+    class="desk dark"
+    on.keydown={commands.press(event)}
+    on.pointerup={drag.end()}
+    on.pointercancel={drag.end()}
+  >
     <header>
       <h1>"A Town Built Backward"</h1>
       <Calendar/>
@@ -29,6 +35,6 @@ view Page() {
     <towns.TownDialog/>
     <dialog.ConfirmDialog/>
     <tile_art.Definitions/>
-    <tooltips.Tooltips delay={500ms}/>
+    <tooltips.Tooltips delay={500ms} popup_class="tip"/>
   </div>
 }

@@ -15,3 +15,6 @@
 .holding .square:not(.fits, .laid) > path { fill: var(--soil); fill-opacity: .3 }
 .preview { opacity: 0; pointer-events: none; filter: drop-shadow(0 3px 4px #0008) }
 .square:hover .preview, .square:focus-visible .preview { opacity: 1 }
+
+/* A square's tooltip lies over its neighbor, which still has to take a click. */
+.tip { pointer-events: none }

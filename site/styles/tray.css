@@ -13,7 +13,7 @@
 .tray-tiles { display: flex; flex: 1; gap: 4px; min-width: 0; padding: 10px 6px 2px 0; overflow-x: auto }
 .dig { flex: none }
 
-.tray-tile { position: relative; display: grid; flex: 0 1 76px; gap: 3px; align-content: start; justify-items: center; min-width: 52px; padding: 0; background: none; cursor: grab }
+.tray-tile { position: relative; display: grid; flex: 0 1 76px; gap: 3px; align-content: start; justify-items: center; min-width: 52px; padding: 0; background: none; cursor: grab; user-select: none }
 .tray-tile .swatch { width: min(58px, 100% - 6px); height: auto; box-shadow: 0 3px 0 #17110d; transition: translate .15s }
 .tray-tile .label { font-size: .74rem; line-height: 1.05; text-align: center; white-space: normal }
 .tray-tile .count { position: absolute; top: -7px; right: 0; min-width: 19px; border-radius: 10px; background: var(--cream); color: var(--soil); font-size: .74rem; font-weight: 700; line-height: 19px; text-align: center }

@@ -4,6 +4,7 @@ import ../art/sheet { Plot }
 import ../art/tile_art { Swatch }
 import ../rules/square { Square, neighbor, reference }
 import ./casebook { Pins, Places }
+import ./drag
 import ./finale { Spotlights }
 import ./hand
 import ./session
@@ -90,6 +91,9 @@ view SquareButton(square: Square, plot: Plot, has_cursor: Bool, on.arrive) {
     data-tip="{@name}{@cover}"
     on.focus={on.arrive()}
     on.click={hand.touch(square)}
+    on.pointerdown={drag.press_square(event, square)}
+    on.pointerenter={drag.enter_square(event, square)}
+    on.pointerup={drag.release_on(square)}
     on.keydown.enter={hand.touch(square)}
     on.keydown.space.prevent={hand.touch(square)}
     on.keydown.delete={session.lift(square)}

@@ -40,8 +40,10 @@ pub view Guide(on.close) {
       </li>
     </ol>
     <div class="wide-only">
-      <h3>"Keys"</h3>
-      <p>"On the map, the arrows move, Enter lays a tile and Delete lifts one."</p>
+      <h3>"Mouse and keys"</h3>
+      <p>
+        "Drag along a river or a wall to lay it in one sweep. On the map, the arrows move, Enter lays a tile and Delete lifts one."
+      </p>
       <shortcuts.Sheet commands={commands.commands}/>
     </div>
   </PaperDialog>

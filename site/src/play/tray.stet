@@ -4,6 +4,7 @@ import ../art/tile_art { Swatch }
 import ../rules/change { predecessors, sentence, successors }
 import ../rules/square { Square, reference }
 import ../rules/tile { Tile }
+import ./drag
 import ./hand
 import ./playback
 import ./session
@@ -45,6 +46,7 @@ view TileButton(tile: Tile) {
     aria-pressed={hand.held == tile}
     disabled={@left == 0}
     on.click={hand.toggle(tile)}
+    on.pointerdown={drag.press_tile(event, tile)}
   >
     <Swatch tile={tile}/>
     <span class="count">"{@left}"</span>

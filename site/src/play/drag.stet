@@ -1,0 +1,43 @@
+// Dragging with a mouse or a pen. A finger is left free to scroll, and lays tiles by tapping.
+import ../rules/square { Square }
+import ../rules/tile { Tile }
+import ./hand
+
+// A tile is carried from the tray to a square, and a river or a wall is swept along its course.
+type Drag = carry(Tile) | sweep(from: Square)
+
+var drag: Drag? = none
+
+fn is_main_button(event: PointerEvent) -> Bool { event.button == 0 and not event.touch }
+
+pub fn press_tile(event: PointerEvent, tile: Tile) {
+  @drag = if is_main_button(event) { :carry(tile) } else { none }
+}
+
+pub fn press_square(event: PointerEvent, square: Square) {
+  @drag = if is_main_button(event) and hand.held is some(:river | :wall) {
+    :sweep(square)
+  } else {
+    none
+  }
+}
+
+pub fn enter_square(event: PointerEvent, square: Square) {
+  // The page never hears of a button that's let go outside the window.
+  if event.pressure == 0.0 { end() }
+
+  match @drag else return {
+    :carry(tile) => hand.pick_up(tile)
+    :sweep(from) => {
+      for swept in [from, square] {
+        if hand.can_lay_on(swept) { hand.touch(swept) }
+      }
+    }
+  }
+}
+
+pub fn release_on(square: Square) {
+  if @drag is some(:carry(_)) { hand.touch(square) }
+}
+
+pub fn end() { @drag = none }
