@@ -7,6 +7,7 @@
 @import "./styles/strata.css";
 @import "./styles/notebook.css";
 @import "./styles/dialogs.css";
+@import "./styles/narrow.css";
 
 @palette { color: #b4532a; gray: warm }
 

@@ -1,4 +1,4 @@
-import test_tabs { css, open_tab }
+import test_tabs { css, open_blank_tab, open_tab }
 import ./helpers { commentary, dig, drawn_on, lay, settle_1880, square, tray_tile }
 
 with test_tabs
@@ -73,4 +73,23 @@ test "the map can be played with the keyboard" {
   expect tab.is_focused(square("C4")) and drawn_on(tab, "C4") == "bog"
   tab.press("delete")
   expect drawn_on(tab, "C4") == "green"
+}
+
+test "a city fits a phone, and can be played by tapping" {
+  tab = open_blank_tab()
+  tab.add_touch_screen()
+  tab.resize(360, 760)
+  tab.visit("/?town=city-77")
+  tab.tap(css(".dig"))
+  tab.tap(tray_tile("Gasworks"))
+  tab.tap(square("B2"))
+  expect drawn_on(tab, "B2") == "gasworks" and tab.texts(css(".tally")) == ["1 of 11 explained"]
+  expect not tab.overflows_horizontally(css("html"))
+}
+
+test "no sequence of clicks breaks the page" {
+  set_time_limit(2m)
+  tab = open_tab("/")
+  settle_1880(tab)
+  tab.run_random_steps(80)
 }

@@ -5,7 +5,7 @@
 .paper-dialog h3 { font-size: 1.15rem }
 
 .scales { display: grid; grid-template-columns: repeat(auto-fit, minmax(160px, 1fr)); gap: 10px }
-.scales button { display: grid; gap: 4px; align-content: start; padding: 14px; border: 1px solid #d8c7a2; border-radius: 10px; background: #fffaee; text-align: left; white-space: normal }
+.scales button { display: grid; gap: 4px; place-content: start; padding: 14px; border: 1px solid #d8c7a2; border-radius: 10px; background: #fffaee; text-align: left; white-space: normal }
 .scales button:hover { border-color: var(--rust) }
 .scales strong { font: 700 1.2rem var(--font-heading); color: #a93c16 }
 

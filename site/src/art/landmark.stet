@@ -109,8 +109,15 @@ fn car_park() -> Drawing {
 }
 
 fn paving() -> Drawing {
-  oval(:stone, 0, 0, 34, 30) + path(:faint, "M-30-10h60M-30 10h60M-11-26v52M11-26v52")
+  oval(:stone, 0, 0, 34, 30)
+    + path(:faint, "M-30-10h60M-30 10h60M-11-26v52M11-26v52")
+    + path(:line, "M20-2v-24")
+    + block(:sand, 20, -24, 6, 6)
+    + pigeon(-14, 4)
+    + pigeon(0, 17)
 }
+
+fn pigeon(x: Int, y: Int) -> Drawing { oval(:slate, x, y, 4, 2) + oval(:slate, x + 4, y - 3, 2, 2) }
 
 fn reeds(x: Int, y: Int) -> Drawing { path(:line, "M{x} {y}l-4-9M{x} {y}v-13M{x} {y}l4-9") }
 

@@ -9,7 +9,7 @@ import ../rules/square { Square, map_columns, map_rows, square_at }
 pub data Point { x: F64, y: F64 }
 
 // How far the High Street swerves, in squares.
-const bend_height = 0.64
+const bend_height = 0.6
 
 pub data Outline {
   is_mirrored: Bool,
@@ -54,7 +54,7 @@ pub fn Outline.middle(self, x: Int, y: Int) -> Point { @point(F64(x) + 0.5, F64(
 // The point of the High Street that's `x` squares along it.
 pub fn Outline.on_high_street(self, x: F64) -> Point {
   from_bend = (x - (F64(@bend_x) + 0.5)).clamp(-1.0, 1.0)
-  swerve = ((1.0 + (from_bend * pi).cos()) / 2.0).pow(0.8)
+  swerve = ((1.0 + (from_bend * pi).cos()) / 2.0).pow(0.62)
   @point(x, F64(@high_row) + 0.5 + F64(@bend_side) * bend_height * swerve)
 }
 

@@ -2,7 +2,8 @@
 import ../art/layer { Layer }
 import ../art/sheet { Plot }
 import ../art/tile_art { Swatch }
-import ../rules/square { Square, neighbor, reference }
+import ../founding/outline { Point }
+import ../rules/square { Square, column_letters, map_rows, neighbor, reference }
 import ./casebook { Pins, Places }
 import ./drag
 import ./finale { Spotlights }
@@ -31,13 +32,13 @@ pub view Board() {
 
 view Margins() {
   <g class="margins" aria-hidden="true">
-    for x, letter in ["A", "B", "C", "D", "E", "F", "G", "H"] key x {
-      <text x={session.survey.plots[x].middle.x} y="-19">{letter}</text>
-    }
-    for y in 0..6 {
-      <text x="-20" y={session.survey.plots[y * 8].middle.y}>"{y + 1}"</text>
-    }
+    for x, letter in column_letters key x { <Margin x={F64(x) + 0.5} y={-0.19}>{letter}</Margin> }
+    for y in 0..map_rows { <Margin x={-0.17} y={F64(y) + 0.5}>"{y + 1}"</Margin> }
   </g>
+}
+
+view Margin(x: F64, y: F64, children: view()) {
+  <text transform="translate({session.survey.warp.spot(Point { x, y }).text()})">children()</text>
 }
 
 // The Tab key stops at just one square, and the arrow keys move among them.

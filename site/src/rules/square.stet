@@ -18,11 +18,10 @@ pub fn neighbor(square: Square, dx: Int, dy: Int) -> Square? {
   square_at(x_of(square) + dx, y_of(square) + dy)
 }
 
+pub const column_letters: List<Text> = ["A", "B", "C", "D", "E", "F", "G", "H"]
+
 // A grid reference, from A1 to H6.
-pub fn reference(square: Square) -> Text {
-  letter = "ABCDEFGH"[x_of(square)]
-  "{Char(letter)}{y_of(square) + 1}"
-}
+pub fn reference(square: Square) -> Text { "{column_letters[x_of(square)]}{y_of(square) + 1}" }
 
 expect reference(0) == "A1" and reference(10) == "C2" and reference(47) == "H6"
 expect neighbor(9, 1, 1) == 18

@@ -1,0 +1,41 @@
+/* On a narrow screen the page is one column, and the layers run across its top. */
+@media (width < 1020px) {
+  .desk { grid-template: "head" "strata" "main" "cases" / minmax(0, 1fr); gap: 8px; align-content: start; height: auto; min-height: 100dvh; max-width: 760px; padding: 4px 8px 16px }
+  .desk > header { grid-template: "title tools" "calendar calendar" / 1fr auto }
+  .desk > header h1 { grid-area: title; font-size: .95rem }
+  .toolbar { grid-area: tools }
+  .calendar { grid-area: calendar; font-size: 1.6rem }
+
+  .strata { grid-auto-flow: column; grid-auto-columns: minmax(0, 1fr); padding: 0 0 10px }
+  .depth { inset: auto 7% 0; flex-direction: row; width: auto; height: 6px }
+  .stratum { grid-template: auto auto / minmax(0, 1fr); justify-items: center; padding: 4px 1px }
+  .stratum .date { font-size: .78rem; white-space: nowrap }
+  .stratum small { display: none }
+  .slab { grid-row: auto; max-width: 60px }
+
+  .desk > main { grid-template-rows: auto }
+  .map { height: auto }
+  .notebook { overflow: visible }
+}
+
+@media (width < 600px) {
+  .toolbar button { min-width: 0; padding-inline: 9px }
+  .commentary { min-height: 3.6rem }
+  .commentary p, .tray-note { font-size: .95rem }
+  .tray { flex-wrap: wrap; gap: 6px 10px; justify-content: center; padding: 6px 10px 10px }
+  .tray-tiles, .tray-note { flex-basis: 100% }
+  .tray-tiles { flex-wrap: wrap; justify-content: center; row-gap: 10px }
+  .tray-tile { flex-basis: 62px }
+
+  /* The map is drawn at half size here, so what has to be read is drawn larger. */
+  .street-name { font-size: 14px }
+  .margins { font-size: 17px }
+  .pin > * { transform: scale(1.35) }
+  .book em { font-size: .85rem }
+  .book :is(td, th) { padding-inline: 4px; min-width: 0 }
+  .tile-name :is(.swatch, small) { display: none }
+}
+
+@media (prefers-reduced-motion: reduce) {
+  .desk * { animation: none !important; transition: none !important }
+}
