@@ -32,7 +32,8 @@
   .margins { font-size: 17px }
   .pin > * { transform: scale(1.35) }
   .book em { font-size: .85rem }
-  .book :is(td, th) { padding-inline: 4px; min-width: 0 }
+  .book table { min-width: 0 !important }
+  .book :is(td, th) { padding-inline: 4px }
   .tile-name :is(.swatch, small) { display: none }
 }
 

@@ -8,9 +8,15 @@ import ../rules/tile { Tile }
 import ./scatter
 import ./warp { Spot, Warp }
 
-// `frontages` has the room for small things, nearest to a street first, and `clearings` has the
-// same room in no order.
-pub data Plot { outline: Text, middle: Spot, frontages: List<Spot>, clearings: List<Spot> }
+// `frame` marks the square without striking through a lane's name. `frontages` has the room for
+// small things, nearest to a street first, and `clearings` has the same room in no order.
+pub data Plot {
+  outline: Text,
+  frame: Text,
+  middle: Spot,
+  frontages: List<Spot>,
+  clearings: List<Spot>,
+}
 
 pub data Road { street: Street, path: Text }
 
@@ -22,12 +28,13 @@ pub fn middle_of(square: Square) -> Point {
 
 pub fn Sheet.new(atlas: Atlas) -> Sheet {
   bent = Warp { phase: F64(atlas.charter.number) }
+  (width, height) = (F64(map_columns), F64(map_rows))
   boundary = boundary_route(atlas)
   lines =
     atlas.plan.streets.flat_map(street => bent.trace(street.route, 0.1)) + bent.trace(boundary, 0.1)
   Sheet {
     warp: bent,
-    edge: bent.rectangle(0, 0, map_columns, map_rows),
+    edge: bent.rectangle(Point { x: width / 2.0, y: height / 2.0 }, width, height),
     plots: List.filled_by(square_count, square => survey(bent, square, lines)),
     roads: atlas.plan.streets.map(street => Road { street, path: bent.curve(street.route) }),
     boundary: bent.curve(boundary, stride: 1.0),
@@ -63,7 +70,8 @@ fn survey(bent: Warp, square: Square, lines: [Spot]) -> Plot {
 
   rng.shuffle(edit room)
   Plot {
-    outline: bent.rectangle(x, y, x + 1, y + 1),
+    outline: bent.rectangle(middle_of(square), 1.0, 1.0),
+    frame: bent.rectangle(middle_of(square), 0.86, 0.83),
     middle,
     frontages: room.sorted_by(((gap, _)) => gap).map(((_, spot)) => spot),
     clearings: room.map(((_, spot)) => spot),

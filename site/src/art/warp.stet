@@ -65,8 +65,8 @@ pub fn Warp.curve(self, route: [Point], stride: F64 = 0.3) -> Text {
 }
 
 // An SVG path round a rectangle of the grid.
-pub fn Warp.rectangle(self, left: Int, top: Int, right: Int, bottom: Int) -> Text {
-  corners = [(left, top), (right, top), (right, bottom), (left, bottom), (left, top)]
-  spots = @trace(corners.map(((x, y)) => Point { x: F64(x), y: F64(y) }), 0.25)
-  "M{spots.map(spot => spot.text()).join("L")}z"
+pub fn Warp.rectangle(self, middle: Point, width: F64, height: F64) -> Text {
+  corners = [(-0.5, -0.5), (0.5, -0.5), (0.5, 0.5), (-0.5, 0.5), (-0.5, -0.5)]
+  route = corners.map(((x, y)) => Point { x: middle.x + x * width, y: middle.y + y * height })
+  "M{@trace(route, 0.25).map(spot => spot.text()).join("L")}z"
 }

@@ -72,12 +72,8 @@ view Squares() {
 
 view SquareButton(square: Square, plot: Plot, has_cursor: Bool, on.arrive) {
   live name = "{reference(square)}: {session.tiles[square].label}"
-  live cover = if session.era.newer() is some(next) {
-    ", beneath {session.game.at(next, square).phrase()}"
-  } else {
-    ""
-  }
-
+  live above = session.game.at(session.era.newer() else :today, square)
+  live cover = if @above == session.tiles[square] { "" } else { ", beneath {@above.phrase()}" }
   live fits = hand.can_lay_on(square)
 
   <g
@@ -99,7 +95,8 @@ view SquareButton(square: Square, plot: Plot, has_cursor: Bool, on.arrive) {
     on.keydown.space.prevent={hand.touch(square)}
     on.keydown.delete={session.lift(square)}
   >
-    <path d={plot.outline}/>
+    <path class="face" d={plot.outline}/>
+    <path class="frame" d={plot.frame}/>
     if @fits and hand.held is some(tile) {
       <g class="preview" transform="translate({plot.middle.text()}) scale(.8) translate(-46 -46)">
         <Swatch tile={tile}/>

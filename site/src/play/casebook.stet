@@ -121,7 +121,7 @@ pub view Places() {
   <g class="places" aria-hidden="true">
     for case in @cases if case.number == (@pointed_at else @chosen) {
       for square in case.site.place {
-        <path data-square={reference(square)} d={session.survey.plots[square].outline}/>
+        <path data-square={reference(square)} d={session.survey.plots[square].frame}/>
       }
     }
   </g>
@@ -148,6 +148,7 @@ pub view Pins() {
 pub view Pin(site: Site, number: Int, ...g) {
   <g
     class="pin"
+    role="presentation"
     transform="translate({session.survey.warp.spot(site.pin).text()})"
     data-tip={session.atlas.tell(site.story.question)}
     ...
