@@ -63,6 +63,18 @@ pub fn Game.lay(edit self, move: Placement) {
   @history[move.square] = @history[move.square].with_tile(move.era, move.tile)
 }
 
+// A player who has followed the town's own past so far is never refused its next tile.
+pub proof fn own_past_can_be_laid(game: Game, newer: Era, era: Era, square: Square) {
+  spec past = game.town.past
+  require era.depth() == newer.depth() + 1
+  require game.at(newer, square) == past[square].at(newer)
+  require game.at(era, square) != past[square].at(era)
+  require every other in 0..square_count {
+    game.history[other].laid(era) is none or game.history[other].laid(era) == past[other].laid(era)
+  }
+  claim game.refusal(Placement { era, square, tile: past[square].at(era) }) is none
+}
+
 // Puts a laid tile back in the tray, with any older ones that relied on it.
 pub fn Game.lift(edit self, era: Era, square: Square) {
   @lay(Placement { era, square, tile: @history[square].presumed(era) })
