@@ -64,6 +64,21 @@ test "starting again asks first" {
   expect tally(tab) == "0 of 6 explained" and era_shown(tab) == "Today"
 }
 
+test "a question about one town isn't left open over another" {
+  tab = open_tab("/")
+  settle_1880(tab)
+  tab.click("Towns")
+  tab.click("Village")
+  dig(tab)
+  tab.click(css(".tray-tile:first-child"))
+  tab.click(css(".square:nth-child(1 of .fits)"))
+  tab.click("Towns")
+  tab.click("Start this town again")
+  expect tab.is_visible("Lift them all")
+  tab.back()
+  expect not tab.is_visible("Lift them all") and tally(tab) == "1 of 6 explained"
+}
+
 test "two tabs share one game, and one tray" {
   (first, second) = (open_tab("/"), open_tab("/"))
   dig(first)
