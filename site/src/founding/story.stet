@@ -7,7 +7,14 @@ pub type Mark = bend | boundary | ferry_lane | rampart | gateway | town_name | l
 
 // `name` is what's written on the map, or for a town's name, how that ends. In the sentences, TOWN
 // stands for the name of the town.
-pub data Story { mark: Mark, cause: Tile, name: Text, question: Text, evidence: Text, answer: Text }
+pub data Story {
+  mark: Mark,
+  cause: Tile,
+  name: Text = "",
+  question: Text,
+  evidence: Text,
+  answer: Text,
+}
 
 // A cause has to be found in the last era in which it stood, which its evidence gives.
 pub fn Story.era(self) -> Era { @cause.last }
@@ -15,7 +22,6 @@ pub fn Story.era(self) -> Era { @cause.last }
 pub const lost_river = Story {
   mark: :boundary,
   cause: :river,
-  name: "the parish boundary",
   question: "Why does the parish boundary wander through back gardens?",
   evidence: "In 1700 the vicar walked its whole length, and caught two eels on the way.",
   answer: "A river wound past TOWN, and the parish ended at its bank.",
@@ -50,7 +56,7 @@ pub const gateway = Story {
 
 fn bend(cause: Tile, evidence: Str, answer: Str) -> Story {
   question = "Why does the High Street curve around nothing?"
-  Story { mark: :bend, cause, name: "the High Street's bend", question, evidence, answer }
+  Story { mark: :bend, cause, question, evidence, answer }
 }
 
 pub const bends: List<Story> = [

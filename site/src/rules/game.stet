@@ -66,12 +66,14 @@ pub fn Game.lay(edit self, move: Placement) {
 // A player who has followed the town's own past so far is never refused its next tile.
 pub proof fn own_past_can_be_laid(game: Game, newer: Era, era: Era, square: Square) {
   spec past = game.town.past
+
   require era.depth() == newer.depth() + 1
   require game.at(newer, square) == past[square].at(newer)
   require game.at(era, square) != past[square].at(era)
   require every other in 0..square_count {
     game.history[other].laid(era) is none or game.history[other].laid(era) == past[other].laid(era)
   }
+
   claim game.refusal(Placement { era, square, tile: past[square].at(era) }) is none
 }
 
