@@ -53,3 +53,14 @@ test "the calendar turns back if it's interrupted" {
   wait(1s)
   expect tab.texts(css(".year")) == ["Today"]
 }
+
+test "each miniature shows its own era, and the bar is as long as the eras that are settled" {
+  tab = open_tab("/")
+  settle_1880(tab)
+  settle_1700(tab)
+  dig(tab)
+  lay(tab, "Ferry", ["F2"])
+  water = Era.all.map(era => tab.count(css(".stratum[aria-label='{era.date}'] .water")))
+  expect water == [0, 0, 7, 7, 7, 0, 0]
+  expect (tab.attribute(css(".depth > div"), "style") else "").contains("50%")
+}

@@ -1,0 +1,46 @@
+import test_tabs { BrowserTab, css, open_tab }
+import ../helpers { dig, lay, settle_1700, settle_1880, square }
+
+with test_tabs
+
+fn path_of(tab: BrowserTab, selector: Str) -> Text {
+  tab.attribute(css(".layer {selector}"), "d") else panic("it has no path")
+}
+
+test "the High Street runs straight until its pond is dug" {
+  tab = open_tab("/")
+  curved = path_of(tab, ".street.main")
+  settle_1880(tab)
+  settle_1700(tab)
+  expect path_of(tab, ".street.main") == curved
+  dig(tab)
+  expect path_of(tab, ".street.main") != curved
+  expect tab.count(css(".street-to-come[d='{curved}']")) == 1
+  expect tab.texts(css(".street-name.to-come")) == ["Station Road"]
+}
+
+test "the river is drawn through each of its seven squares, and only once it's laid" {
+  tab = open_tab("/")
+  settle_1880(tab)
+  expect path_of(tab, ".river-water") == ""
+  settle_1700(tab)
+  expect path_of(tab, ".river-water").bytes.count(letter => letter == 'Q') == 7
+  expect path_of(tab, ".wall-top") == ""
+}
+
+test "a square's tooltip says what it lies beneath, if that's different" {
+  tab = open_tab("/")
+  dig(tab)
+  lay(tab, "Bog", ["C4"])
+  expect tab.attribute(square("C4"), "data-tip") == "C4: Bog, beneath an empty square"
+  expect tab.attribute(square("C3"), "data-tip") == "C3: Church"
+}
+
+test "the tray counts the tiles that are left" {
+  tab = open_tab("/")
+  settle_1880(tab)
+  dig(tab)
+  lay(tab, "River", ["F1", "F2"])
+  expect tab.texts(css(".tray-tile .label")) == ["River", "Pond"]
+  expect tab.texts(css(".tray-tile .count")) == ["5", "1"]
+}
