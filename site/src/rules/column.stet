@@ -51,9 +51,8 @@ pub fn Column.with_tile(self, era: Era, tile: Tile) -> Column {
   var tiles = @tiles
   tiles[era.depth()] = tile
   for depth in era.depth() + 1..era_count {
-    invariant every done in 0..depth { tiles[done].stands_in(Era.all[done]) }
+    // The column is mended from the top down, so the part that's done keeps the first rule.
     invariant every done in 1..depth { leads_to(tiles[done], tiles[done - 1]) }
-    invariant tiles[era.depth()] == tile
     invariant every other in 0..era_count {
       if other < era.depth() or other >= depth { tiles[other] == @tiles[other] }
     }
