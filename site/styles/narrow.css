@@ -24,8 +24,7 @@
   .commentary p, .tray-note { font-size: .95rem }
   .tray { flex-wrap: wrap; gap: 6px 10px; justify-content: center; padding: 6px 10px 10px }
   .tray-tiles, .tray-note { flex-basis: 100% }
-  .tray-tiles { flex-wrap: wrap; justify-content: center; row-gap: 10px }
-  .tray-tile { flex-basis: 62px }
+  .tray-tiles { justify-content: center }
 
   /* The map is drawn at half size here, so what has to be read is drawn larger. */
   .street-name { font-size: 14px }

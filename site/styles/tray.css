@@ -10,13 +10,13 @@
 .tray { display: flex; gap: 14px; align-items: center; box-sizing: border-box; min-height: 104px; padding: 4px 14px; border-radius: 12px; background: #352920; box-shadow: inset 0 2px 8px #0007 }
 .tray-note { flex: 1; margin: 0; font: 1.08rem/1.35 var(--font-heading) }
 .tray-note strong { color: var(--gold) }
-.tray-tiles { display: flex; flex: 1; gap: 4px; min-width: 0; padding: 10px 6px 2px 0; overflow-x: auto }
+.tray-tiles { display: flex; flex: 1; flex-wrap: wrap; gap: 10px 4px; min-width: 0; padding: 10px 0 2px }
 .dig { flex: none }
 
-.tray-tile { position: relative; display: grid; flex: 0 1 76px; gap: 3px; align-content: start; justify-items: center; min-width: 52px; padding: 0; background: none; cursor: grab; user-select: none }
-.tray-tile .swatch { width: min(58px, 100% - 6px); height: auto; box-shadow: 0 3px 0 #17110d; transition: translate .15s }
+.tray-tile { position: relative; display: grid; flex: 1 1 58px; gap: 3px; align-content: start; justify-items: center; min-width: min-content; max-width: 78px; padding: 0; background: none; cursor: grab; user-select: none }
+.tray-tile .swatch { width: 52px; height: 52px; box-shadow: 0 3px 0 #17110d; transition: translate .15s }
 .tray-tile .label { font-size: .74rem; line-height: 1.05; text-align: center; white-space: normal }
-.tray-tile .count { position: absolute; top: -7px; right: 0; min-width: 19px; border-radius: 10px; background: var(--cream); color: var(--soil); font-size: .74rem; font-weight: 700; line-height: 19px; text-align: center }
+.tray-tile .count { position: absolute; top: -7px; right: calc(50% - 31px); min-width: 19px; border-radius: 10px; background: var(--cream); color: var(--soil); font-size: .74rem; font-weight: 700; line-height: 19px; text-align: center }
 .tray-tile:hover:enabled .swatch { translate: 0 -2px }
 .tray-tile[aria-pressed=true] .swatch { translate: 0 -4px; outline: 3px solid var(--gold) }
 .tray-tile:disabled { opacity: .35; cursor: default }
