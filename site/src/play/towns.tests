@@ -38,6 +38,26 @@ test "a town's link gives a friend the same town, unplayed" {
     and tally(friend) == "0 of 6 explained"
 }
 
+// This is what the first version of the page saved for a market town, two layers down.
+const published_save = `{"games":[{"charter":{"scale":"town","number":77},"moves":[`
+  + `{"era":"victorian","square":5,"tile":"gasworks"},{"era":"victorian","square":8,"tile":"mill"},`
+  + `{"era":"victorian","square":12,"tile":"field"},{"era":"victorian","square":29,"tile":"ruin"},`
+  + `{"era":"stuart","square":8,"tile":"tenters"}],"hints":2}]}`
+
+test "a game that an earlier version saved opens in the same town, with all its tiles" {
+  tab = open_tab("/")
+  tab.store(:local, "towns", published_save)
+  tab.reload()
+  expect tab.has_text(css(".calendar"), "Cranminster")
+  expect tally(tab) == "2 of 9 explained" and era_shown(tab) == "1700"
+  expect drawn_on(tab, "A2") == "tenters"
+  expect tab.texts(css(".tray-tile .label")) == ["Mound", "Ruin", "River", "Tenter ground"]
+  expect tab.texts(css(".tray-tile .count")) == ["1", "1", "8", "0"]
+  tab.click("1880")
+  expect ["F1", "A2", "E2", "F4"].map(at => drawn_on(tab, at))
+    == ["gasworks", "mill", "field", "ruin"]
+}
+
 test "the page opens at the town that was played last" {
   tab = open_tab("/?town=village-11")
   dig(tab)
