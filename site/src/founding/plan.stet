@@ -2,7 +2,7 @@
 import math { tau }
 import random { Rng }
 import ../rules/era { Era }
-import ../rules/oddity { Extent, Oddity }
+import ../rules/oddity { Oddity }
 import ../rules/square { Square, map_columns }
 import ./lane { Lane }
 import ./outline { Outline, Point, wall_x }
@@ -24,8 +24,7 @@ pub data Site {
 }
 
 pub fn Site.oddity(self) -> Oddity {
-  extent: Extent = if @story.mark is :boundary | :rampart { :all_along } else { :somewhere }
-  Oddity { cause: @story.cause, era: @story.era(), place: @place, extent }
+  Oddity { cause: @story.cause, era: @story.era(), place: @place }
 }
 
 pub data Plan { outline: Outline, streets: List<Street> = [], sites: List<Site> = [] }

@@ -110,7 +110,7 @@ fn lead(site: Site) -> Text? {
 
 fn whereabouts(site: Site) -> Text {
   references = site.place.map(square => reference(square))
-  match site.oddity().extent {
+  match site.oddity().extent() {
     :somewhere => "At {references.join(" or ")}"
     :all_along => "All along {references.join(", ")}"
   }

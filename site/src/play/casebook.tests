@@ -50,6 +50,30 @@ test "a river with a gap in it explains nothing" {
   expect numbers(tab, "explained") == ["1", "3"]
 }
 
+test "a wall with a gap in it explains nothing" {
+  tab = open_tab("/?town=town-77")
+  dig(tab)
+  for (label, at) in [
+    ("Gasworks", "F1"), ("Cloth mill", "A2"), ("Farmland", "E2"), ("Ruin", "F4"),
+  ] {
+    lay(tab, label, [at])
+  }
+
+  dig(tab)
+  lay(tab, "River", ["C1", "C2", "C3", "B3", "B4", "B5", "C5", "C6"])
+  for (label, at) in [("Tenter ground", "A2"), ("Mound", "E2"), ("Ruin", "F5")] {
+    lay(tab, label, [at])
+  }
+
+  dig(tab)
+  tab.click(css("#case-6 > button"))
+  expect tab.texts(css(".place")) == ["All along F2, G2, G3, G5, G6, F6"]
+  lay(tab, "Town wall", ["F2", "G2", "G3", "G5", "G6"])
+  expect numbers(tab, "explained") == ["1", "2", "3"]
+  tab.click(helpers.square("F6"))
+  expect numbers(tab, "explained") == ["1", "2", "3", "6"]
+}
+
 test "choosing an oddity gives its evidence, and outlines its place" {
   tab = open_tab("/")
   expect tab.count(css(".places path")) == 0

@@ -38,7 +38,7 @@ pub view Spotlights() {
   <g class="spotlights" aria-hidden="true">
     for entry in playback.news key (session.era, entry.number) {
       site = session.atlas.plan.sites[entry.number - 1]
-      if site.oddity().extent == :somewhere {
+      if site.oddity().extent() == :somewhere {
         for square in site.oddity().sites(session.game.history) {
           <path data-square={reference(square)} d={session.survey.plots[square].frame}/>
         }

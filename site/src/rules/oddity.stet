@@ -7,10 +7,14 @@ import ./tile { Tile }
 // A column for each square of the map.
 pub type History = List<Column> where it.size == square_count
 
-// Most causes stood somewhere in their place, but a river or a wall ran all along it.
 pub type Extent = somewhere | all_along
 
-pub data Oddity { cause: Tile, era: Era, place: List<Square>, extent: Extent = :somewhere }
+pub data Oddity { cause: Tile, era: Era, place: List<Square> }
+
+// Most causes stood somewhere in their place, but a river or a wall ran all along it.
+pub fn Oddity.extent(self) -> Extent {
+  if @cause is :river | :wall { :all_along } else { :somewhere }
+}
 
 // The squares of its place that hold its cause in its era.
 pub fn Oddity.sites(self, history: History) -> List<Square> {
@@ -23,11 +27,11 @@ pub fn Oddity.is_explained(self, history: History) -> Bool {
     any square in @place { history[square].at(@era) == @cause }
   }
 
-  claim if @extent == :somewhere {
+  claim if @cause is not :river | :wall {
     result == any square in @place { history[square].at(@era) == @cause }
   }
 
-  claim if @extent == :all_along and not @place.is_empty() {
+  claim if @cause is :river | :wall and not @place.is_empty() {
     result == every square in @place { history[square].at(@era) == @cause }
   }
 
@@ -36,7 +40,7 @@ pub fn Oddity.is_explained(self, history: History) -> Bool {
 
 // Whether enough of its place passes a test.
 pub fn Oddity.holds(self, passes: fn(Square) -> Bool) -> Bool {
-  match @extent {
+  match @extent() {
     :somewhere => @place.any(passes)
     :all_along => not @place.is_empty() and @place.all(passes)
   }
