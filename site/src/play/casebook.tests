@@ -95,3 +95,44 @@ test "an oddity says when its tile has been laid somewhere else" {
   expect tab.texts(css("#case-1 .lead"))
     == ["The tile for this has gone elsewhere. Lift it, or try another trail in a layer above."]
 }
+
+// A position is in squares from the top left. A square is 100 units wide, and the grid is bent by
+// up to 8.5.
+fn is_drawn_at(tab: BrowserTab, target: Str, position: (F64, F64)) -> Bool {
+  transform = tab.attribute(target, "transform") else return false
+  words = transform.replace("translate(", "").replace(")", "").words().list()
+  (x, y) = (words[0].to_float() else return false, words[1].to_float() else return false)
+  (x - position.0 * 100.0).abs() < 9.0 and (y - position.1 * 100.0).abs() < 9.0
+}
+
+// These were checked against a picture of Cranminster.
+test "a market town's names and pins are drawn at the places that its cards outline" {
+  tab = open_tab("/?town=town-77")
+  oddities: List<(Text, (F64, F64)?, (F64, F64), Text)> = [
+    ("Coke Street", (5.5, 1.0), (6.08, 1.0), "F1 F2"),
+    ("parish boundary", none, (2.5, 0.1), "C1 C2 C3 B3 B4 B5 C5 C6"),
+    ("Rack Close", (0.5, 1.0), (-0.08, 1.0), "A1 A2"),
+    ("High Street curve", none, (5.5, 2.9), "F4"),
+    ("Ferry Lane", (3.4, 1.5), (4.0, 1.5), "C2"),
+    ("The Ramparts", (6.05, 1.5), (5.5, 5.5), "F2 G2 G3 G5 G6 F6"),
+    ("Bargate", (7.5, 3.5), (6.95, 3.5), "G4"),
+    ("Cranminster", none, (5.86, 4.84), "F5"),
+    ("Giant's Grave", (4.5, 2.0), (5.08, 2.0), "E2 E3"),
+  ]
+
+  for at, (name, label, pinned, place) in oddities {
+    pin = css(".pin", text: "{at + 1}")
+    tab.click(pin)
+    expect is_drawn_at(tab, pin, pinned) and tab.has_text(css(".chosen .question"), name)
+    if label is some(written) {
+      expect is_drawn_at(tab, css(".street-name", text: name), written)
+    }
+
+    references = place.words().list()
+    expect tab.count(css(".places path")) == references.size
+    for square in references {
+      expect tab.attribute(css(".places [data-square={square}]"), "d")
+        == tab.attribute(css("#square-{square} .frame"), "d")
+    }
+  }
+}
