@@ -24,15 +24,26 @@ pub fn Column.new(today: Tile) -> Column {
 pub fn Column.at(self, era: Era) -> Tile { @tiles[era.depth()] }
 
 // What would lie in this era if nothing were laid there.
-pub fn Column.presumed(self, era: Era) -> Tile { @tiles[max(era.depth() - 1, 0)].presumed_in(era) }
+pub fn Column.presumed(self, era: Era) -> Tile {
+  claim if era.newer() is some(next) {
+    result == if @at(next).stands_in(era) { @at(next) } else { @at(next).before }
+  }
+
+  @tiles[max(era.depth() - 1, 0)].presumed_in(era)
+}
 
 // The tile that was laid in this era, if what lies there isn't just presumed.
 pub fn Column.laid(self, era: Era) -> Tile? {
+  claim (result is none) == (era == :today or @at(era) == @presumed(era))
+  claim result is none or result == @at(era)
+
   if @at(era) == @presumed(era) { none } else { @at(era) }
 }
 
 // Today's town is given, so nothing can be laid in it.
 pub fn Column.accepts(self, era: Era, tile: Tile) -> Bool {
+  claim result == (era.newer() is some(next) and tile.stands_in(era) and leads_to(tile, @at(next)))
+
   era != :today and fits_beneath(tile, era, @tiles[era.depth() - 1])
 }
 
@@ -48,6 +59,24 @@ pub fn Column.with_tile(self, era: Era, tile: Tile) -> Column {
     other == era or result.laid(other) is none or result.laid(other) == @laid(other)
   }
 
+  // An older tile stays if it leads to what's now above it, and otherwise goes back to the tray.
+  claim every older: Era {
+    if older.is_older_than(era) and older.newer() is some(next) {
+      if @laid(older) is some(kept) and leads_to(kept, result.at(next)) {
+        result.at(older) == kept
+      } else {
+        result.laid(older) is none
+      }
+    }
+  }
+
+  // No work is lost needlessly: beneath a tile that hasn't changed, nothing changes.
+  claim every older: Era {
+    if older.is_older_than(era) and older.newer() is some(next) and result.at(next) == @at(next) {
+      result.at(older) == @at(older)
+    }
+  }
+
   var tiles = @tiles
   tiles[era.depth()] = tile
   for depth in era.depth() + 1..era_count {
@@ -58,8 +87,11 @@ pub fn Column.with_tile(self, era: Era, tile: Tile) -> Column {
     }
 
     invariant every done in era.depth() + 1..depth {
-      tiles[done] == tiles[done - 1].presumed_in(Era.all[done])
-        or @laid(Era.all[done]) == tiles[done]
+      if @laid(Era.all[done]) is some(kept) and leads_to(kept, tiles[done - 1]) {
+        tiles[done] == kept
+      } else {
+        tiles[done] == tiles[done - 1].presumed_in(Era.all[done])
+      }
     }
 
     older = Era.all[depth]

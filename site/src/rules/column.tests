@@ -34,3 +34,12 @@ test "older tiles go when what they led to goes" {
   pond = Column(:paving).with_tile(:victorian, :bog).with_tile(:stuart, :pond)
   expect pond.with_tile(:victorian, :green) == Column(:paving)
 }
+
+test "the oldest tiles stay too, when the tile just above them changes" {
+  fort = Column(:park).with_tile(:victorian, :ruin).with_tile(:roman, :fort)
+  expect tiles_of(fort.with_tile(:victorian, :mound))
+    == [:park, :mound, :mound, :mound, :mound, :fort, :heath]
+  circle = Column(:estate).with_tile(:victorian, :hollow).with_tile(:beginning, :stones)
+  expect tiles_of(circle.with_tile(:victorian, :heath))
+    == [:estate, :heath, :heath, :heath, :heath, :heath, :stones]
+}

@@ -19,3 +19,13 @@ pub fn Era.older(self) -> Era? { Era.all.get(@depth() + 1) }
 pub fn Era.newer(self) -> Era? { Era.all.get(@depth() - 1) }
 
 pub fn Era.is_older_than(self, other: Era) -> Bool { @depth() > other.depth() }
+
+// The other claims speak of older and newer eras, so this ties those words to the calendar.
+pub proof fn eras_follow_the_calendar(era: Era, other: Era) {
+  spec is_next = era.year < other.year
+    and not any between: Era { era.year < between.year < other.year }
+
+  claim era.is_older_than(other) == (era.year < other.year)
+  claim (era.newer() == other) == is_next
+  claim (other.older() == era) == is_next
+}

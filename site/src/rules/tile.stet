@@ -64,7 +64,11 @@ pub table Tile | label: Str       | article: Str | first: Era | last: Era  | bef
   stones       | "Stone circle"   | "a"          | :beginning | :beginning | :stones
 }
 
-pub fn Tile.stands_in(self, era: Era) -> Bool { @last.depth() <= era.depth() <= @first.depth() }
+pub fn Tile.stands_in(self, era: Era) -> Bool {
+  claim result == (@first.year <= era.year <= @last.year)
+
+  @last.depth() <= era.depth() <= @first.depth()
+}
 
 // What lies in `era` beneath this tile, until the player lays something else.
 pub fn Tile.presumed_in(self, era: Era) -> Tile {
