@@ -1,4 +1,5 @@
 // A player's attempt at a town's history, and the moves that change it.
+import ./change { leads_to }
 import ./column { Column }
 import ./era { Era }
 import ./oddity { History }
@@ -20,6 +21,9 @@ pub type Game { pub readonly town: Town, pub readonly history: History }
 
 pub fn Game.new(take town: Town) -> Game {
   claim result.town == town
+  claim every column in result.history {
+    every era: Era { column.laid(era) is none }
+  }
 
   history = List.filled_by(square_count, square => Column(town.today(square)))
   Game { town, history }
@@ -30,12 +34,26 @@ pub fn Game.at(self, era: Era, square: Square) -> Tile { @history[square].at(era
 // How many of a tile are still in an era's tray.
 pub fn Game.left(self, era: Era, tile: Tile) -> Int {
   claim result >= 0
+  claim result + @history.count(column => column.laid(era) == tile)
+    == @town.past.count(column => column.laid(era) == tile)
 
   @town.stock(era, tile) - count_laid(@history, era, tile)
 }
 
 // Why a tile can't be laid, or none if it can.
 pub fn Game.refusal(self, move: Placement) -> Refusal? {
+  spec is_new = @at(move.era, move.square) != move.tile
+  spec fits = move.era.newer() is some(next)
+    and move.tile.stands_in(move.era)
+    and leads_to(move.tile, @at(next, move.square))
+  spec is_to_hand =
+    @left(move.era, move.tile) > 0 or move.tile == @history[move.square].presumed(move.era)
+
+  // A tile that fits and is in the tray is accepted, whatever the town's own past has there.
+  claim (result is none) == (is_new and fits and is_to_hand)
+  claim (result == :already_there) == not is_new
+  claim (result == :does_not_fit) == (is_new and not fits)
+
   column = @history[move.square]
   if column.at(move.era) == move.tile { return :already_there }
   if not column.accepts(move.era, move.tile) { return :does_not_fit }
@@ -49,6 +67,11 @@ pub fn Game.refusal(self, move: Placement) -> Refusal? {
 pub fn Game.lay(edit self, move: Placement) {
   claim fails == (old @refusal(move) is not none)
   claim if fails { identical(self, old self) } else { @at(move.era, move.square) == move.tile }
+  claim if succeeds {
+    @history[move.square] == (old @history)[move.square].with_tile(move.era, move.tile)
+  }
+
+  claim identical(@town, old @town)
 
   // A move never disturbs another square, or a later era of its own.
   claim every square in 0..square_count {
@@ -79,6 +102,23 @@ pub proof fn own_past_can_be_laid(game: Game, newer: Era, era: Era, square: Squa
 
 // Puts a laid tile back in the tray, with any older ones that relied on it.
 pub fn Game.lift(edit self, era: Era, square: Square) {
+  spec before = (old @history)[square]
+
+  // A tile that was laid can always be taken back, even when the trays are empty.
+  claim fails == (before.laid(era) is none)
+  claim if fails {
+    identical(self, old self)
+  } else {
+    @history[square] == before.with_tile(era, before.presumed(era))
+  }
+
+  claim if before.laid(era) is some(tile) {
+    @history[square].laid(era) is none and @left(era, tile) == old @left(era, tile) + 1
+  }
+
+  claim every other in 0..square_count { other == square or @history[other] == old @history[other] }
+  claim identical(@town, old @town)
+
   @lay(Placement { era, square, tile: @history[square].presumed(era) })
 }
 

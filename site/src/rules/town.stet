@@ -29,6 +29,8 @@ pub fn Town.stock(self, era: Era, tile: Tile) -> Int { count_laid(@past, era, ti
 
 // The kinds of tile in an era's tray. Their order says nothing about where they go.
 pub fn Town.tray(self, era: Era) -> List<Tile> {
+  claim every tile: Tile { result.has(tile) == (@stock(era, tile) > 0) }
+
   kinds = Set.of(@past.filter_map(column => column.laid(era)))
   Tile.all.filter(tile => kinds.has(tile))
 }
