@@ -122,11 +122,47 @@ pub fn Game.lift(edit self, era: Era, square: Square) {
   @lay(Placement { era, square, tile: @history[square].presumed(era) })
 }
 
+pub spec fn are_laid_in(moves: [Placement], history: History) -> Bool {
+  every move in moves { history[move.square].laid(move.era) == move.tile }
+}
+
+// Whether the moves include any tile that's laid on this square in this era.
+pub spec fn mention(moves: [Placement], history: History, era: Era, square: Square) -> Bool {
+  if history[square].laid(era) is some(tile) { moves.has(Placement { era, square, tile }) }
+}
+
+pub spec fn are_newest_first(moves: [Placement]) -> Bool {
+  every later in 0..moves.size {
+    every earlier in 0..later { not moves[earlier].era.is_older_than(moves[later].era) }
+  }
+}
+
 // Every tile that has been laid, newest era first, which is an order that they can be laid in.
 pub fn placements(history: History) -> List<Placement> {
+  claim are_laid_in(result, history) and are_newest_first(result)
+  claim every era: Era {
+    every square in 0..square_count { mention(result, history, era, square) }
+  }
+
   var found = List<Placement>()
-  for era in Era.all {
+  for depth, era in Era.all {
+    invariant are_newest_first(found) and every move in found { move.era.depth() < depth }
+    invariant every done: Era {
+      every square in 0..square_count {
+        done.depth() >= depth or mention(found, history, done, square)
+      }
+    }
+
     for square, column in history {
+      invariant are_newest_first(found) and every move in found { move.era.depth() <= depth }
+      invariant every done: Era {
+        every other in 0..square_count {
+          if done.depth() < depth or (done == era and other < square) {
+            mention(found, history, done, other)
+          }
+        }
+      }
+
       if column.laid(era) is some(tile) { found.push(Placement { era, square, tile }) }
     }
   }
@@ -134,11 +170,37 @@ pub fn placements(history: History) -> List<Placement> {
   found
 }
 
+// A history after a move, which is the same history if the move breaks a rule.
+pub spec fn played(town: Town, history: [Column], move: Placement) -> List<Column> {
+  require history.size == square_count
+  claim result.size == square_count
+
+  Placement { era, square, tile } = move
+  column = history[square]
+  is_to_hand = tile == column.presumed(era)
+    or history.count(other => other.laid(era) == tile) < town.stock(era, tile)
+  is_allowed = column.at(era) != tile and column.accepts(era, tile) and is_to_hand
+  if is_allowed { history.with_item_at(square, column.with_tile(era, tile)) } else { history }
+}
+
+pub spec fn replayed(town: Town, moves: [Placement]) -> List<Column> {
+  claim result.size == square_count
+
+  last = moves.last() else return town.past.map(column => Column(column.at(:today)))
+  played(town, replayed(town, moves[..moves.size - 1]), last)
+}
+
 // Plays the moves in a new game. They may have been saved by hand, so any that's refused is
 // skipped.
 pub fn Game.replay(take town: Town, moves: [Placement]) -> Game {
+  claim result.town == town
+  claim result.history == replayed(town, moves)
+  claim never panics
+
   var game = Game(town)
-  for move in moves {
+  for at, move in moves {
+    invariant game.town == old town and game.history == replayed(old town, moves[..at])
+
     if game.refusal(move) is none {
       game.lay(move) catch _ { panic("an allowed move was refused") }
     }
