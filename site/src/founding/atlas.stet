@@ -1,7 +1,9 @@
 // Founds a town from its number. The same number and scale always give the same town.
 import random { Rng }
 import ../rules/era { Era }
+import ../rules/game { Game }
 import ../rules/town { Town }
+import ../rules/trail { past_eras, progress }
 import ./growth
 import ./plan { Plan, Site }
 import ./story { Story }
@@ -19,12 +21,28 @@ pub type TownNumber = Int where 1 <= it <= most_towns
 // All that it takes to found a town again, which is what a link or a saved game holds.
 pub data Charter { scale: Scale, number: TownNumber }
 
-// A puzzle with all that's needed to draw it. The plan's sites are in the order of its oddities.
-pub data Atlas { charter: Charter, name: Text, town: Town, plan: Plan }
+// A puzzle with all that's needed to draw it.
+pub type Atlas {
+  pub readonly charter: Charter,
+  pub readonly name: Text,
+  pub readonly town: Town,
+  pub readonly plan: Plan,
+}
+  // The page tells of the plan's sites, and the rules judge the town's oddities. They're the same.
+  claim @town.oddities == @plan.sites.map(site => site.oddity())
+
+// So the progress bar is full exactly when every card is explained.
+pub proof fn progress_follows_the_sites(atlas: Atlas, game: Game) {
+  require game.town == atlas.town
+  claim (progress(game) == past_eras)
+    == every site in atlas.plan.sites { site.oddity().is_explained(game.history) }
+}
 
 const attempts = 50
 
 pub fn found(charter: Charter) -> Atlas {
+  claim result.charter == charter
+
   var rng = random.stream(charter.number, Int(charter.scale))
   for _ in 0..attempts {
     if propose(charter, edit rng) is some(atlas) { return atlas }

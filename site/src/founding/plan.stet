@@ -24,6 +24,9 @@ pub data Site {
 }
 
 pub fn Site.oddity(self) -> Oddity {
+  // A card shows the site's place and its story's date, and these are what's judged.
+  claim result.cause == @story.cause and result.era == @story.era() and result.place == @place
+
   Oddity { cause: @story.cause, era: @story.era(), place: @place }
 }
 

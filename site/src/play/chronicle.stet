@@ -10,8 +10,23 @@ pub data Entry { key number: Int, text: Text, is_cause: Bool }
 
 // What happened in an era to the things that explain the oddities, with the new ones first.
 pub fn entries(atlas: Atlas, history: History, era: Era) -> List<Entry> {
+  spec oddities = atlas.town.oddities
+
+  // Each oddity's answer is told in its own era, and in no other.
+  claim every entry in result {
+    1 <= entry.number <= oddities.size and entry.is_cause == (oddities[entry.number - 1].era == era)
+  }
+
+  claim every at, oddity in oddities {
+    if oddity.era == era { result.any(entry => entry.number == at + 1) }
+  }
+
   var found = List<Entry>()
   for at, site in atlas.plan.sites {
+    invariant every done in 0..at {
+      if oddities[done].era == era { found.any(entry => entry.number == done + 1) }
+    }
+
     is_cause = site.story.era() == era
     text = if is_cause {
       atlas.tell(site.story.answer)

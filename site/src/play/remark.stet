@@ -25,6 +25,10 @@ pub fn on_refusal(game: Game, move: Placement, refusal: Refusal) -> Remark {
 
 // Tells of any oddity that the move explained, and otherwise of the change that it implies.
 pub fn on_laying(atlas: Atlas, before: Game, after: Game, move: Placement) -> Remark {
+  claim (result.tone == :found) == any oddity in atlas.town.oddities {
+    oddity.is_explained(after.history) and not oddity.is_explained(before.history)
+  }
+
   for site in atlas.plan.sites {
     if site.oddity().is_explained(after.history)
         and not site.oddity().is_explained(before.history) {

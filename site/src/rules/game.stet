@@ -5,7 +5,7 @@ import ./era { Era }
 import ./oddity { History }
 import ./square { Square, square_count }
 import ./tile { Tile }
-import ./town { Town, count_laid }
+import ./town { Town, count_laid, untouched }
 
 pub data Placement { era: Era, square: Square, tile: Tile }
 
@@ -25,7 +25,9 @@ pub fn Game.new(take town: Town) -> Game {
     every era: Era { column.laid(era) is none }
   }
 
-  history = List.filled_by(square_count, square => Column(town.today(square)))
+  claim every oddity in result.town.oddities { not oddity.is_explained(result.history) }
+
+  history = untouched(town.past)
   Game { town, history }
 }
 

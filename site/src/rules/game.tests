@@ -1,3 +1,4 @@
+import ./oddity { Oddity }
 import ./samples {
   bog_move, castle_move, mound_move, pond_move, pond_oddity, small_town, square_a, square_b,
   square_c,
@@ -5,6 +6,15 @@ import ./samples {
 
 test "a town can't be made from a history that leaves an oddity unexplained" {
   expect Town.from_history(Game(small_town()).history, [pond_oddity]) is none
+}
+
+test "a town can't be made with nothing to explain, or with an oddity that needs no tile" {
+  past = small_town().past
+  given = Oddity { cause: :green, era: :victorian, place: [square_c] }
+  expect given.is_explained(past)
+  expect Town.from_history(past, []) is none
+  expect Town.from_history(past, [pond_oddity, given]) is none
+  expect Town.from_history(past, [pond_oddity]) is not none
 }
 
 test "the trays hold what the town's past needs" {

@@ -1,18 +1,33 @@
 // A puzzle: some oddities, and one history that explains them all.
+import ./column { Column }
 import ./era { Era }
 import ./oddity { History, Oddity }
-import ./square { Square }
+import ./square { Square, square_count }
 import ./tile { Tile }
 
 // This type holds the third rule of the game. A town can only be made from a whole history, and
 // both the modern map and the tiles that the player gets are read from that.
 pub type Town { pub readonly past: History, pub readonly oddities: List<Oddity> }
   claim every oddity in @oddities { oddity.is_explained(@past) }
+  // There's something to explain, and none of it is explained until a tile has been laid.
+  claim not @oddities.is_empty()
+  claim every oddity in @oddities { not oddity.is_explained(untouched(@past)) }
+
+// The same modern town, with nothing laid beneath it.
+pub fn untouched(history: History) -> History {
+  List.filled_by(square_count, square => Column(history[square].at(:today)))
+}
 
 pub fn Town.from_history(take past: History, take oddities: List<Oddity>) -> Town? {
-  claim (result is not none) == every oddity in oddities { oddity.is_explained(past) }
+  claim (result is not none)
+    == (not oddities.is_empty() and every oddity in oddities {
+      oddity.is_explained(past) and not oddity.is_explained(untouched(past))
+    })
+
   claim if result is some(town) { town.past == past and town.oddities == oddities }
 
+  start = untouched(past)
+  if oddities.is_empty() or oddities.any(oddity => oddity.is_explained(start)) { return none }
   if not oddities.all(oddity => oddity.is_explained(past)) { return none }
   Town { past, oddities }
 }
