@@ -9,13 +9,56 @@ import ./oddity { Oddity }
 import ./tile { Tile }
 import ./town { Town }
 
+// Whether a trail could go on down from `tile` to the cause. In each older era it either leaves the
+// square alone, or lays a tile from that era's tray.
+pub spec fn can_reach(town: Town, oddity: Oddity, era: Era, tile: Tile) -> Bool {
+  decreases era_count - era.depth()
+
+  older = era.older() else return tile == oddity.cause
+  if era == oddity.era { return tile == oddity.cause }
+
+  can_leave = can_reach(town, oddity, older, tile.presumed_in(older))
+  can_lay = any below: Tile {
+    town.stock(older, below) > 0 and leads_to(below, tile) and can_reach(town, oddity, older, below)
+  }
+
+  tile.stands_in(era) and (can_leave or can_lay)
+}
+
+// Whether the oddity could still be explained by laying tiles only beneath `era`.
+pub spec fn is_on_track(game: Game, oddity: Oddity, era: Era) -> Bool {
+  oddity.era.is_older_than(era)
+    and if oddity.cause is :river | :wall {
+      not oddity.place.is_empty()
+        and every square in oddity.place { can_reach(game.town, oddity, era, game.at(era, square)) }
+    } else {
+      any square in oddity.place { can_reach(game.town, oddity, era, game.at(era, square)) }
+    }
+}
+
 // The tiles in `era` beneath which the oddity's cause could still be reached.
 fn promising_tiles(town: Town, oddity: Oddity, era: Era) -> List<Tile> {
+  claim every tile: Tile { result.has(tile) == can_reach(town, oddity, era, tile) }
+  decreases era_count - era.depth()
+
   older = era.older() else return [oddity.cause]
   if era == oddity.era { return [oddity.cause] }
 
   wanted = promising_tiles(town, oddity, older)
   in_tray = wanted.filter(tile => town.stock(older, tile) > 0)
+  prove every tile: Tile {
+    in_tray.has(tile) == (town.stock(older, tile) > 0 and can_reach(town, oddity, older, tile))
+  }
+
+  prove every above: Tile {
+    in_tray.any(tile => leads_to(tile, above)) == any below: Tile {
+      town.stock(older, below) > 0
+        and leads_to(below, above)
+        and can_reach(town, oddity, older, below)
+    }
+  }
+
+  prove every tile: Tile { Tile.all[Int(tile)] == tile }
   Tile.all.filter(above => {
     is_reached = wanted.has(above.presumed_in(older)) or in_tray.any(tile => leads_to(tile, above))
     above.stands_in(era) and is_reached
@@ -23,6 +66,8 @@ fn promising_tiles(town: Town, oddity: Oddity, era: Era) -> List<Tile> {
 }
 
 fn trail_holds(game: Game, oddity: Oddity, era: Era) -> Bool {
+  claim if oddity.era.is_older_than(era) { result == is_on_track(game, oddity, era) }
+
   promising = promising_tiles(game.town, oddity, era)
   oddity.holds(square => promising.has(game.at(era, square)))
 }
@@ -31,6 +76,11 @@ fn trail_holds(game: Game, oddity: Oddity, era: Era) -> Bool {
 pub fn next_era(game: Game, oddity: Oddity) -> Era? {
   claim (result is none) == oddity.is_explained(game.history)
   claim if result is some(era) { not era.is_older_than(oddity.era) }
+  claim if result is some(era) {
+    not is_on_track(game, oddity, era) and every newer: Era {
+      if era.is_older_than(newer) { is_on_track(game, oddity, newer) }
+    }
+  }
 
   if oddity.is_explained(game.history) { return none }
   Era.all.first_where(era => oddity.era.is_older_than(era) and not trail_holds(game, oddity, era))
@@ -47,6 +97,10 @@ pub fn can_carry_on(game: Game, oddity: Oddity, era: Era) -> Bool {
   })
 }
 
+pub spec fn is_open(era: Era, limit: Era?) -> Bool {
+  if limit is some(deepest) { era.year >= deepest.year }
+}
+
 // The oldest era that the player may dig down to, or none once the history is complete.
 pub fn frontier(game: Game) -> Era? {
   claim (result is none) == every oddity in game.town.oddities { oddity.is_explained(game.history) }
@@ -54,6 +108,15 @@ pub fn frontier(game: Game) -> Era? {
   // Nobody digs past the era of an oddity without explaining it.
   claim every oddity in game.town.oddities {
     if result is some(era) and era.is_older_than(oddity.era) { oddity.is_explained(game.history) }
+  }
+
+  // An era is open exactly when every oddity is explained, or is on track in all the eras above it.
+  claim every era: Era {
+    is_open(era, result) == every oddity in game.town.oddities {
+      oddity.is_explained(game.history) or every newer: Era {
+        if era.is_older_than(newer) { is_on_track(game, oddity, newer) }
+      }
+    }
   }
 
   game.town.oddities.filter_map(oddity => next_era(game, oddity)).min_by(era => era.depth())
@@ -66,6 +129,9 @@ pub fn progress(game: Game) -> Int {
   claim 0 <= result <= past_eras
   claim (result == past_eras)
     == every oddity in game.town.oddities { oddity.is_explained(game.history) }
+  claim if frontier(game) is some(era) {
+    result == Era.all.count(settled => settled != :today and era.is_older_than(settled))
+  }
 
   era = frontier(game) else return past_eras
   max(era.depth() - 1, 0)
