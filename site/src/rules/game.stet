@@ -31,6 +31,9 @@ pub fn Game.new(take town: Town) -> Game {
   Game { town, history }
 }
 
+// The game of someone who has laid the whole of the town's own past.
+pub spec fn own_game(town: Town) -> Game { Game { town, history: town.past } }
+
 pub fn Game.at(self, era: Era, square: Square) -> Tile { @history[square].at(era) }
 
 // How many of a tile are still in an era's tray.
