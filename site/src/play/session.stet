@@ -35,8 +35,12 @@ pub live is_complete = @frontier is none
 pub live deepest = @frontier else :beginning
 
 var chosen_era = Era.today
-pub live era = if @chosen_era.is_older_than(@deepest) { @deepest } else { @chosen_era }
+pub live era = trail.era_on_show(@chosen_era, @frontier)
 pub live tiles = @game.history.map(column => column.at(@era))
+
+// These are tried after every event in every page test.
+tested claim @game.town == @atlas.town and @atlas.charter == @saved.charter
+tested claim trail.frontier(@game) is not some(limit) or not @era.is_older_than(limit)
 
 var steps = undo.History<List<Placement>>.new()
 pub live can_undo = @steps.can_undo()

@@ -122,6 +122,21 @@ pub fn frontier(game: Game) -> Era? {
   game.town.oddities.filter_map(oddity => next_era(game, oddity)).min_by(era => era.depth())
 }
 
+// The era to show to someone who has chosen one, which may have closed since.
+pub fn era_on_show(chosen: Era, limit: Era?) -> Era {
+  claim is_open(result, limit)
+  claim if is_open(chosen, limit) { result == chosen } else { result == limit }
+
+  if limit is some(deepest) and chosen.is_older_than(deepest) { deepest } else { chosen }
+}
+
+// So nobody is shown a layer beneath an oddity that's still to be explained.
+pub proof fn no_oddity_is_passed_over(game: Game, chosen: Era) {
+  claim every oddity in game.town.oddities {
+    oddity.is_explained(game.history) or era_on_show(chosen, frontier(game)).year >= oddity.era.year
+  }
+}
+
 pub const past_eras = era_count - 1
 
 // How many eras of the past are settled, which is what the progress bar shows.

@@ -1,0 +1,137 @@
+// Plays in two tabs at once, and compares what each of them shows with the rules.
+import json
+import random
+import test_tabs { BrowserTab, css, open_tab }
+import ../founding/atlas { Charter, Scale, found }
+import ../helpers { drawn_on, era_shown, reach_the_beginning, square, tray_tile }
+import ../rules/era { Era }
+import ../rules/game { Game, Placement, placements }
+import ../rules/square as squares { reference, square_count }
+import ../rules/trail
+import ./shelf { SavedGame, Shelf }
+
+with test_tabs
+
+test "a layer that's closed from another tab isn't left on show" {
+  (tab, other) = (open_tab("/"), open_tab("/"))
+  reach_the_beginning(tab)
+  expect era_shown(tab) == "1500 BC"
+  other.click("1700")
+  other.click(square("C4"))
+  other.click("Lift the pond")
+  expect era_shown(tab) == "1700" and drawn_on(tab, "C4") == "bog"
+  other.click("1880")
+  other.click(square("D5"))
+  other.click("Lift the station")
+  expect era_shown(tab) == "1880" and tab.is_enabled("Station, 1 left")
+}
+
+test "a layer of one town isn't left on show in another, where it's closed" {
+  tab = open_tab("/")
+  reach_the_beginning(tab)
+  tab.click("Towns")
+  tab.click("City")
+  expect era_shown(tab) == "Today"
+  tab.press("d")
+  tab.press("d")
+  expect era_shown(tab) == "1880"
+}
+
+type Step = visit | lay | lift | undo | reload
+
+const steps: List<Step> = [:visit, :visit, :lay, :lay, :lay, :lift, :lift, :undo, :undo, :reload]
+
+fn era_in(tab: BrowserTab) -> Era {
+  Era.all.first_where(era => era.date == era_shown(tab)) else panic("no era is on show")
+}
+
+fn open_eras(game: Game) -> List<Era> {
+  Era.all.filter(era => not era.is_older_than(trail.frontier(game) else :beginning))
+}
+
+fn allowed_moves(game: Game, era: Era) -> List<Placement> {
+  game.town.tray(era)
+    .filter(tile => game.left(era, tile) > 0)
+    .flat_map(tile => List.filled_by(square_count, square => Placement { era, square, tile }))
+    .filter(move => game.refusal(move) is none)
+}
+
+fn expect_shown(tab: BrowserTab, game: Game) {
+  era = era_in(tab)
+  expect open_eras(game).has(era)
+  expect tab.texts(css(".stratum:enabled .date")) == open_eras(game).map(open => copy open.date)
+  expect tab.attribute(css(".depth"), "aria-valuenow") == "{trail.progress(game)}"
+
+  tiles = List.filled_by(square_count, at => {
+    ".tile[data-square={reference(at)}][data-tile={game.at(era, at).name}]"
+  })
+
+  expect tab.count(css(tiles.join(","))) == square_count
+  expect tab.texts(css(".tray-tile .count"))
+    == game.town.tray(era).map(tile => "{game.left(era, tile)}")
+
+  explained = game.town.oddities.count(oddity => oddity.is_explained(game.history))
+  expect tab.texts(css(".tally")) == ["{explained} of {game.town.oddities.size} explained"]
+}
+
+// The page starts with all but the last few tiles laid, so that the deep layers are in play.
+test "two tabs show what the rules say, whatever is done in them" {
+  set_time_limit(2m)
+  charter = Charter { scale: each(Scale.all), number: 77 }
+  var rng = random.new(Int(charter.scale))
+  town = found(charter).town
+  solution = placements(town.past)
+  moves = solution[..solution.size - 3].list()
+  var game = Game.replay(town, moves)
+
+  first = open_tab("/")
+  first.store(:local, "towns", json.encode(Shelf { games: [SavedGame { charter, moves }] }))
+  first.reload()
+  tabs = [first, open_tab("/")]
+
+  // Only the tab that moved last has anything to undo.
+  var earlier = List<Game>(), mover = false
+  var taken = Set<Step>()
+  for _ in 0..50 {
+    (is_second, step) = (rng.chance(0.3), steps[rng.below(steps.size)])
+    tab = tabs[Int(is_second)]
+    era = era_in(tab)
+    before = copy game
+    match step {
+      :visit => tab.click(open_eras(game)[rng.below(open_eras(game).size)].date)
+      :lay => {
+        move = rng.choice(allowed_moves(game, era)) else continue
+        game.lay(move)
+
+        // Clicking a tile that's already in the hand would put it down.
+        tile = tray_tile(move.tile.label)
+        if tab.attribute(tile, "aria-pressed") == "false" { tab.click(tile) }
+        tab.click(square(reference(move.square)))
+      }
+      :lift => {
+        move = rng.choice(placements(game.history).filter(laid => laid.era == era)) else continue
+        game.lift(era, move.square)
+        tab.press_in(square(reference(move.square)), "delete")
+      }
+      :undo => {
+        if mover == is_second { game = earlier.pop() else game }
+        tab.press("control+z")
+      }
+      :reload => {
+        if mover == is_second { earlier.clear() }
+        tab.reload()
+      }
+    }
+
+    if step is :lay | :lift {
+      if mover != is_second { earlier.clear() }
+      earlier.push(before)
+      mover = is_second
+    }
+
+    taken.add(step)
+    for each_tab in tabs { expect_shown(each_tab, game) }
+  }
+
+  expect taken.size == Step.all.size
+}
