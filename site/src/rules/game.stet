@@ -151,13 +151,6 @@ pub fn placements(history: History) -> List<Placement> {
 
   var found = List<Placement>()
   for depth, era in Era.all {
-    invariant are_newest_first(found) and every move in found { move.era.depth() < depth }
-    invariant every done: Era {
-      every square in 0..square_count {
-        done.depth() >= depth or mention(found, history, done, square)
-      }
-    }
-
     for square, column in history {
       invariant are_newest_first(found) and every move in found { move.era.depth() <= depth }
       invariant every done: Era {

@@ -17,7 +17,6 @@ pub proof fn placements_rebuild_the_game(game: Game) {
   moves = placements(game.history)
   replay_lays_each_move(game, moves, moves.size)
   rebuilt = replayed(game.town, moves)
-  prove moves[..moves.size] == moves
   prove every square in 0..square_count { rebuilt[square] == game.history[square] } by {
     prove every era: Era { rebuilt[square].laid(era) == game.history[square].laid(era) } by {
       prove mention(moves, game.history, era, square)
@@ -105,7 +104,6 @@ proof fn next_move_is_laid(game: Game, history: [Column], move: Placement) {
   newer = move.era.newer() else return
   laid_tiles_decide(column, wanted, newer)
   if column.at(move.era) == move.tile { return }
-  prove column.accepts(move.era, move.tile)
   prove history.count(other => other.laid(move.era) == move.tile)
     < game.history.count(other => other.laid(move.era) == move.tile)
   prove after[move.square] == column.with_tile(move.era, move.tile)

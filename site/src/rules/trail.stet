@@ -46,9 +46,6 @@ fn promising_tiles(town: Town, oddity: Oddity, era: Era) -> List<Tile> {
 
   wanted = promising_tiles(town, oddity, older)
   in_tray = wanted.filter(tile => town.stock(older, tile) > 0)
-  prove every tile: Tile {
-    in_tray.has(tile) == (town.stock(older, tile) > 0 and can_reach(town, oddity, older, tile))
-  }
 
   prove every above: Tile {
     in_tray.any(tile => leads_to(tile, above)) == any below: Tile {

@@ -86,13 +86,7 @@ proof fn follower_is_on_track(game: Game, solution: Game, oddity: Oddity, era: E
     if era.is_older_than(newer) { is_on_track(game, oddity, newer) }
   }
 
-  if era.is_older_than(oddity.era) {
-    prove every square in oddity.place {
-      game.at(oddity.era, square) == solution.at(oddity.era, square)
-    }
-
-    return
-  }
+  if era.is_older_than(oddity.era) { return }
 
   prove every newer: Era {
     if era.is_older_than(newer) { is_on_track(game, oddity, newer) }
