@@ -37,6 +37,21 @@ test "the last explanation fills the progress bar, and the whole history plays f
   expect tab.count(css(".chapter")) == 7 and tab.is_visible("Play")
 }
 
+test "a history that isn't the town's own wins too, and is still won after a reload" {
+  tab = open_tab("/")
+  reach_the_beginning(tab)
+  tab.click("AD 200")
+  tab.press_in(square("B2"), "delete")
+  lay(tab, "Heath", ["B1"])
+  tab.click("1500 BC")
+  lay(tab, "Stone circle", ["B1"])
+  expect tab.attribute(css(".depth"), "aria-valuenow") == "6" and tab.is_visible("Pause")
+  tab.reload()
+  tab.click("1500 BC")
+  expect tab.count(css(".finale")) == 1
+  expect drawn_on(tab, "B1") == "stones" and drawn_on(tab, "B2") == "wood"
+}
+
 test "the history can be paused, resumed and played again" {
   tab = finished_town()
   wait(4s)
