@@ -14,6 +14,13 @@ pub fn lay(tab: BrowserTab, label: Str, references: [Str]) {
 
 pub fn dig(tab: BrowserTab) { tab.click(css(".dig")) }
 
+// Lays some tile in 1880, in whichever town is open.
+pub fn lay_any_tile(tab: BrowserTab) {
+  tab.click("1880")
+  tab.click(css(".tray-tile:nth-child(1 of :enabled)"))
+  tab.click(css(".square:nth-child(1 of .fits)"))
+}
+
 pub fn commentary(tab: BrowserTab) -> Text { tab.texts(css(".commentary p")).join("") }
 
 pub fn era_shown(tab: BrowserTab) -> Text {

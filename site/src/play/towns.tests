@@ -1,6 +1,6 @@
 import test_tabs { BrowserTab, css, open_tab, wait }
 import ../helpers {
-  commentary, dig, drawn_on, era_shown, lay, reach_the_beginning, settle_1880, square,
+  commentary, dig, drawn_on, era_shown, lay, lay_any_tile, reach_the_beginning, settle_1880, square,
 }
 
 with test_tabs
@@ -26,6 +26,17 @@ test "each scale founds a town with as many oddities as it says, and Back return
     tab.back()
     expect tally(tab) == "1 of 6 explained"
   }
+}
+
+test "Back returns to the first town, even after another has been played and reloaded" {
+  tab = open_tab("/")
+  settle_1880(tab)
+  tab.click("Towns")
+  tab.click("City")
+  lay_any_tile(tab)
+  tab.reload()
+  tab.back()
+  expect tally(tab) == "1 of 6 explained"
 }
 
 test "a town's link gives a friend the same town, unplayed" {
