@@ -39,6 +39,15 @@ test "Back returns to the first town, even after another has been played and rel
   expect tally(tab) == "1 of 6 explained"
 }
 
+// Nothing lists the saved games, so the address is the only way back to one.
+test "however a town was reached, its address leads back to it after another has been played" {
+  lay_any_tile(open_tab(each("/", "/?town=town-77")))
+  tab = open_tab(each("/", "/?town=", "/?town=atlantis", "/?from=a-friend", "/?town=village-11"))
+  (address, questions) = (tab.address(), tab.texts(css(".question")))
+  lay_any_tile(open_tab("/?town=city-5"))
+  expect open_tab(address).texts(css(".question")) == questions
+}
+
 test "a town's link gives a friend the same town, unplayed" {
   tab = open_tab("/")
   settle_1880(tab)
