@@ -11,7 +11,7 @@ import ../rules/tile { Tile }
 import ../rules/trail
 import ./playback
 import ./remark { Remark }
-import ./shelf { SavedGame, Shelf, read_slug }
+import ./shelf { SavedGame, Shelf, read_slug, slug }
 
 // The first town that anyone sees has the pond and the ferry, and a tile to lay in every era.
 const first_town = Charter { scale: :village, number: 2 }
@@ -60,6 +60,9 @@ task open_town {
       tone: :refused,
     }
   }
+
+  // Back and a reload find a game by its address, so that has to name the town.
+  if read_slug(@link else "") is none { router.replace("?town={slug(@charter)}") }
 }
 
 pub fn turn_to(wanted: Era) {

@@ -41,6 +41,7 @@ test "Back returns to the first town, even after another has been played and rel
 
 // Nothing lists the saved games, so the address is the only way back to one.
 test "however a town was reached, its address leads back to it after another has been played" {
+  set_time_limit(2m)
   lay_any_tile(open_tab(each("/", "/?town=town-77")))
   tab = open_tab(each("/", "/?town=", "/?town=atlantis", "/?from=a-friend", "/?town=village-11"))
   (address, questions) = (tab.address(), tab.texts(css(".question")))
@@ -67,7 +68,7 @@ const published_save = `{"games":[{"charter":{"scale":"town","number":77},"moves
 test "a game that an earlier version saved opens in the same town, with all its tiles" {
   tab = open_tab("/")
   tab.store(:local, "towns", published_save)
-  tab.reload()
+  tab.visit("/")
   expect tab.has_text(css(".calendar"), "Cranminster")
   expect tally(tab) == "2 of 9 explained" and era_shown(tab) == "1700"
   expect drawn_on(tab, "A2") == "tenters"

@@ -86,7 +86,7 @@ test "two tabs show what the rules say, whatever is done in them" {
 
   first = open_tab("/")
   first.store(:local, "towns", json.encode(Shelf { games: [SavedGame { charter, moves }] }))
-  first.reload()
+  first.visit("/")
   tabs = [first, open_tab("/")]
 
   // Only the tab that moved last has anything to undo.
