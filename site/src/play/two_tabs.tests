@@ -3,7 +3,9 @@ import json
 import random
 import test_tabs { BrowserTab, css, open_tab }
 import ../founding/atlas { Charter, Scale, found }
-import ../helpers { drawn_on, era_shown, reach_the_beginning, square, tray_tile }
+import ../helpers {
+  commentary, dig, drawn_on, era_shown, lay, reach_the_beginning, square, tray_tile,
+}
 import ../rules/era { Era }
 import ../rules/game { Game, Placement, placements }
 import ../rules/square as squares { reference, square_count }
@@ -35,6 +37,24 @@ test "a layer of one town isn't left on show in another, where it's closed" {
   tab.press("d")
   tab.press("d")
   expect era_shown(tab) == "1880"
+}
+
+// Saves 14 of Norchester's tiles unheard, as happens to a tab that the browser has frozen.
+fn play_on_behind(tab: BrowserTab) {
+  charter = Charter { scale: :village, number: 2 }
+  moves = placements(found(charter).town.past)[..14].list()
+  shelf = Shelf { games: [SavedGame { charter, moves, hints: 3 }] }
+  tab.store(:local, "towns", json.encode(shelf), is_heard: false)
+}
+
+test "a tab that missed another's moves catches up, and doesn't save over them" {
+  tab = open_tab("/")
+  dig(tab)
+  play_on_behind(tab)
+  lay(tab, "Bog", ["C1"])
+  expect tab.texts(css(".tally")) == ["5 of 6 explained"]
+  expect commentary(tab) == "Norchester was changed in another tab, so here it is as it stands now."
+  expect tab.is_disabled("Undo")
 }
 
 type Step = visit | lay | lift | undo | reload
