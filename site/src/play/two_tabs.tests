@@ -4,7 +4,7 @@ import random
 import test_tabs { BrowserTab, css, open_tab }
 import ../founding/atlas { Charter, Scale, found }
 import ../helpers {
-  commentary, dig, drawn_on, era_shown, lay, reach_the_beginning, square, tray_tile,
+  commentary, dig, drawn_on, era_shown, lay, reach_the_beginning, settle_1880, square, tray_tile,
 }
 import ../rules/era { Era }
 import ../rules/game { Game, Placement, placements }
@@ -55,6 +55,35 @@ test "a tab that missed another's moves catches up, and doesn't save over them" 
   expect tab.texts(css(".tally")) == ["5 of 6 explained"]
   expect commentary(tab) == "Norchester was changed in another tab, so here it is as it stands now."
   expect tab.is_disabled("Undo")
+}
+
+type Saving = lay | lift | undo | redo | hint | start_again
+
+test "nothing that's done in a tab which missed some moves loses them, or their hints" {
+  tab = open_tab("/")
+  settle_1880(tab)
+  tab.click("Undo")
+  play_on_behind(tab)
+  before = stored_game(tab)
+
+  match each(Saving.all) {
+    :lay => lay(tab, "Station", ["B3"])
+    :lift => tab.press_in(square("C4"), "delete")
+    :undo => tab.click("Undo")
+    :redo => tab.click("Redo")
+    :hint => for target in [css("#case-1 > button"), "Ask for a hint"] { tab.click(target) }
+    :start_again => for label in ["Towns", "Start this town again", "Lift them all"] {
+      tab.click(label)
+    }
+  }
+
+  expect stored_game(tab) == before
+  expect_shown(tab, Game.replay(found(before.charter).town, before.moves))
+  expect tab.is_disabled("Undo") and tab.is_disabled("Redo")
+}
+
+fn stored_game(tab: BrowserTab) -> SavedGame {
+  json.decode<Shelf>(tab.stored(:local, "towns") else "").games[0]
 }
 
 type Step = visit | lay | lift | undo | reload
