@@ -100,8 +100,7 @@ pub fn lift(square: Square) {
 
 fn keep(after: Game, said: Remark) {
   @steps.record(@saved.moves)
-  set_moves(placements(after.history))
-  @last_remark = said
+  if set_moves(placements(after.history)) { @last_remark = said }
 }
 
 pub fn undo_move() {
@@ -119,25 +118,36 @@ fn go_back_to(moves: List<Placement>) {
   changed = moves.filter(move => not @saved.moves.has(move))
     + @saved.moves.filter(move => not moves.has(move))
   @chosen_era = changed.min_by(move => move.era.depth())?.era else @era
-  set_moves(moves)
+  _ = set_moves(moves)
 }
 
-fn set_moves(moves: List<Placement>) {
-  save(SavedGame { ..@saved, moves })
+fn set_moves(moves: List<Placement>) -> Bool {
+  if not save(SavedGame { ..@saved, moves }) { return false }
   if @is_complete { playback.start_over() } else { playback.pause() }
+  true
 }
 
-fn save(changed: SavedGame) { @slot.change(it => it.put(changed)) }
+// A tab that was frozen may have missed another's saves. Then this catches up, and returns false.
+fn save(changed: SavedGame) -> Bool {
+  seen = @saved
+  if @slot.change(it => it.update(seen, changed)) { return true }
+
+  @steps.clear()
+  @last_remark = Remark {
+    text: "{@atlas.name} was changed in another tab, so here it is as it stands now.",
+    tone: :refused,
+  }
+
+  false
+}
 
 pub fn count_hint(said: Remark) {
-  save(SavedGame { ..@saved, hints: @saved.hints + 1 })
-  @last_remark = said
+  if save(SavedGame { ..@saved, hints: @saved.hints + 1 }) { @last_remark = said }
 }
 
 pub fn start_again() {
   @steps.record(@saved.moves)
-  set_moves([])
-  show_era(:today)
+  if set_moves([]) { show_era(:today) }
 }
 
 pub fn hush() { @last_remark = none }

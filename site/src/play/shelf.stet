@@ -24,16 +24,23 @@ pub fn Shelf.game_for(self, charter: Charter) -> SavedGame {
   @games.first_where(game => game.charter == charter) else SavedGame { charter }
 }
 
-pub fn Shelf.put(edit self, take saved: SavedGame) {
-  spec others = (old @games).filter(game => game.charter != (old saved).charter)
+// Returns false, and saves nothing, if the town's game is no longer the one that was `seen`.
+pub fn Shelf.update(edit self, seen: SavedGame, changed: SavedGame) -> Bool {
+  spec others = (old @games).filter(game => game.charter != changed.charter)
+
+  // Nobody saves over work that they haven't seen.
+  claim result == (old @game_for(changed.charter) == seen)
+  claim if not result { identical(self, old self) }
 
   // It's what the town opens with next time, and only the oldest of 200 games makes way for it.
-  claim @game_for((old saved).charter) == old saved
-  claim @games == [old saved] + others[..min(others.size, 199)]
+  claim if result { @game_for(changed.charter) == changed }
+  claim if result { @games == [changed] + others[..min(others.size, 199)] }
 
-  @games.retain(game => game.charter != saved.charter)
-  @games.insert(0, saved)
+  if @game_for(changed.charter) != seen { return false }
+  @games.retain(game => game.charter != changed.charter)
+  @games.insert(0, changed)
   @games.truncate(most_games)
+  true
 }
 
 // How a town is written in an address, as in "city-42".

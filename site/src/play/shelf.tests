@@ -8,13 +8,15 @@ test "a damaged address names no town" {
   }
 }
 
+fn city(number: TownNumber, hints: Size) -> SavedGame {
+  SavedGame { charter: Charter { scale: :city, number }, hints }
+}
+
 test "the shelf keeps one game for each town, and forgets the oldest" {
   var shelf = Shelf {}
-  for number in 1..=201 {
-    shelf.put(SavedGame { charter: Charter { scale: :city, number }, hints: 1 })
-  }
+  for number in 1..=201 { expect shelf.update(city(number, 0), city(number, 1)) }
 
-  shelf.put(SavedGame { charter: Charter { scale: :city, number: 5 }, hints: 2 })
+  expect shelf.update(city(5, 1), city(5, 2))
   expect shelf.games.size == 200 and shelf.games[0].charter.number == 5
   hints = [1, 2, 5].map(number => shelf.game_for(Charter { scale: :city, number }).hints)
   expect hints == [0, 1, 2]
