@@ -1,6 +1,7 @@
 import test_tabs { css, open_tab, wait }
 import ../helpers {
-  dig, drawn_on, era_shown, lay, reach_the_beginning, settle_1700, settle_1880, square,
+  dig, drawn_on, era_shown, lay, lay_any_tile, reach_the_beginning, settle_1700, settle_1880,
+  square,
 }
 
 with test_tabs
@@ -62,6 +63,16 @@ test "undo doesn't reach into another town, or over another tab's move" {
   other.click("Towns")
   other.click("City")
   expect other.is_disabled("Undo")
+}
+
+test "tiles that were undone can be redone, though another town has been played meanwhile" {
+  tab = open_tab("/")
+  settle_1880(tab)
+  tab.click("Undo")
+  lay_any_tile(open_tab("/?town=city-5"))
+  expect tab.is_enabled("Undo") and tab.is_enabled("Redo")
+  tab.click("Redo")
+  expect drawn_on(tab, "D5") == "station"
 }
 
 test "the keys change layer as far as is open, and put a tile down" {
