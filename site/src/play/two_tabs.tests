@@ -123,6 +123,17 @@ fn expect_shown(tab: BrowserTab, game: Game) {
   expect tab.texts(css(".tally")) == ["{explained} of {game.town.oddities.size} explained"]
 }
 
+// What a third tab might save without moving this town's tiles: a hint here, and another town.
+fn save_something_else(tab: BrowserTab, charter: Charter) {
+  var shelf = json.decode<Shelf>(tab.stored(:local, "towns") else "")
+  for town in [charter, Charter { ..charter, number: 5 }] {
+    seen = shelf.game_for(town)
+    expect shelf.update(seen, SavedGame { ..seen, hints: seen.hints + 1 })
+  }
+
+  tab.store(:local, "towns", json.encode(shelf))
+}
+
 // The page starts with all but the last few tiles laid, so that the deep layers are in play.
 test "two tabs show what the rules say, whatever is done in them" {
   set_time_limit(2m)
@@ -141,7 +152,8 @@ test "two tabs show what the rules say, whatever is done in them" {
   // Only the tab that moved last has anything to undo.
   var earlier = List<Game>(), mover = false
   var taken = Set<Step>()
-  for _ in 0..50 {
+  for turn in 0..50 {
+    if turn % 3 == 0 { save_something_else(first, charter) }
     (is_second, step) = (rng.chance(0.3), steps[rng.below(steps.size)])
     tab = tabs[Int(is_second)]
     era = era_in(tab)
