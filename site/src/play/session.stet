@@ -16,7 +16,7 @@ import ./shelf { SavedGame, Shelf, read_slug, slug }
 // The first town that anyone sees has the pond and the ferry, and a tile to lay in every era.
 const first_town = Charter { scale: :village, number: 2 }
 
-live slot = storage.slot("towns", Shelf {}, on.outside_change: @steps.clear())
+live slot = storage.slot("towns", Shelf {}, on.outside_change: follow_other_tab())
 
 // This is read just once, so that a move in another tab doesn't change the town in this one.
 var last_played = @slot.value.games.first()?.charter else first_town
@@ -46,7 +46,14 @@ var steps = undo.History<List<Placement>>.new()
 pub live can_undo = @steps.can_undo()
 pub live can_redo = @steps.can_redo()
 
+// The moves that this tab last saved, which are where its steps lead back from.
+var own_moves = List<Placement>()
+
 pub var last_remark: Remark? = none
+
+fn follow_other_tab() {
+  if @saved.moves != @own_moves { @steps.clear() }
+}
 
 task open_town {
   restart on @charter
@@ -123,6 +130,7 @@ fn go_back_to(moves: List<Placement>) {
 
 fn set_moves(moves: List<Placement>) -> Bool {
   if not save(SavedGame { ..@saved, moves }) { return false }
+  @own_moves = moves
   if @is_complete { playback.start_over() } else { playback.pause() }
   true
 }
@@ -132,7 +140,7 @@ fn save(changed: SavedGame) -> Bool {
   seen = @saved
   if @slot.change(it => it.update(seen, changed)) { return true }
 
-  @steps.clear()
+  follow_other_tab()
   @last_remark = Remark {
     text: "{@atlas.name} was changed in another tab, so here it is as it stands now.",
     tone: :refused,
