@@ -28,6 +28,15 @@ test "a layer that's closed from another tab isn't left on show" {
   expect era_shown(tab) == "1880" and tab.is_enabled("Station, 1 left")
 }
 
+test "a tab that was sent up a layer stays there when the deeper ones open again" {
+  (tab, other) = (open_tab("/"), open_tab("/"))
+  reach_the_beginning(tab)
+  other.click("1700")
+  other.press_in(square("C4"), "delete")
+  lay(tab, "Pond", ["C4"])
+  expect era_shown(tab) == "1700"
+}
+
 test "a layer of one town isn't left on show in another, where it's closed" {
   tab = open_tab("/")
   reach_the_beginning(tab)
