@@ -42,6 +42,9 @@ pub live tiles = @game.history.map(column => column.at(@era))
 tested claim @game.town == @atlas.town and @atlas.charter == @saved.charter
 tested claim trail.frontier(@game) is not some(limit) or not @era.is_older_than(limit)
 
+// No deeper choice is left waiting, to change the layer by itself when it opens.
+tested claim @chosen_era == @era
+
 var steps = undo.History<List<Placement>>.new()
 pub live can_undo = @steps.can_undo()
 pub live can_redo = @steps.can_redo()
