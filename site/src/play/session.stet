@@ -56,6 +56,7 @@ pub var last_remark: Remark? = none
 
 fn follow_other_tab() {
   if @saved.moves != @own_moves { @steps.clear() }
+  @chosen_era = @era
 }
 
 task open_town {
