@@ -142,6 +142,20 @@ test "a saved game that was changed by hand can't break the rules" {
   expect drawn_on(tab, "C4") == "green" and drawn_on(tab, "D5") == "station"
 }
 
+test "a saved move that can't be read costs no other move, and no other town" {
+  other = open_tab("/?town=city-5")
+  lay_any_tile(other)
+  tab = open_tab("/?town=village-2")
+  settle_1880(tab)
+  saved = tab.stored(:local, "towns") else ""
+  tab.store(:local, "towns", saved.replace(`26,"tile":"bog"`, `26,"tile":"swamp"`))
+  tab.reload()
+  expect tally(tab) == "1 of 6 explained" and drawn_on(tab, "C4") == "green"
+
+  lay(tab, "Bog", ["C4"])
+  expect other.count(css(".square.laid")) == 1
+}
+
 test "the game goes on when the browser won't save it" {
   tab = open_tab("/")
   tab.set_storage_full(true)
