@@ -1,4 +1,4 @@
-import test_tabs { BrowserTab, css, open_tab, wait }
+import test_tabs { BrowserTab, css, open_blank_tab, open_tab, wait }
 import ../helpers {
   commentary, dig, drawn_on, era_shown, lay, lay_any_tile, reach_the_beginning, settle_1880, square,
 }
@@ -154,6 +154,36 @@ test "a saved move that can't be read costs no other move, and no other town" {
 
   lay(tab, "Bog", ["C4"])
   expect other.count(css(".square.laid")) == 1
+}
+
+// Each is put in just after the text that it's paired with.
+const damage: List<(Text, Text)> = [
+  (`"moves":[`, `{"era":"tudor","square":5,"tile":"mill"},`),
+  (`"moves":[`, `{"era":"stuart","square":48,"tile":"pond"},`),
+  (`"moves":[`, `{"era":"stuart"},null,`),
+  (`"games":[`, `{"charter":{"scale":"hamlet","number":3}},`),
+  (`"games":[`, `{"charter":{"scale":"city","number":0}},7,`),
+  (`"hints":2}`, `,{"charter":{"scale":"city","number":3},"moves":"none"}`),
+  (`"hints":`, `-`),
+]
+
+test "whichever part of a save is damaged, the moves that can be read are kept" {
+  (place, bad) = each(damage)
+  expect published_save.contains(place)
+  tab = open_blank_tab()
+  tab.store(:local, "towns", published_save.replace(place, place + bad))
+  tab.visit("/")
+  expect tally(tab) == "2 of 9 explained" and era_shown(tab) == "1700"
+}
+
+test "a save of which nothing can be read is owned up to, and set aside" {
+  text = each(published_save.first_bytes(100), `{"games":7}`)
+  tab = open_blank_tab()
+  tab.store(:local, "towns", text)
+  tab.visit("/")
+  expect commentary(tab) == "The games that were saved in this browser couldn't be read."
+  settle_1880(tab)
+  expect tally(tab) == "1 of 6 explained" and tab.stored(:local, "towns.unread") == text
 }
 
 test "the game goes on when the browser won't save it" {
