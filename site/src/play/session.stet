@@ -11,12 +11,13 @@ import ../rules/tile { Tile }
 import ../rules/trail
 import ./playback
 import ./remark { Remark }
-import ./shelf { SavedGame, Shelf, read_slug, slug }
+import ./shelf { SavedGame, Shelf, read_shelf, read_slug, slug }
 
 // The first town that anyone sees has the pond and the ferry, and a tile to lay in every era.
 const first_town = Charter { scale: :village, number: 2 }
 
-live slot = storage.slot("towns", Shelf {}, on.outside_change: follow_other_tab())
+live slot =
+  storage.slot("towns", Shelf {}, from_text: read_shelf, on.outside_change: follow_other_tab())
 
 // This is read just once, so that a move in another tab doesn't change the town in this one.
 var last_played = @slot.value.games.first()?.charter else first_town
@@ -68,6 +69,13 @@ task open_town {
   if @link is some(text) and read_slug(text) is none {
     @last_remark = Remark {
       text: "That link doesn't name a town, so here is {@atlas.name}.",
+      tone: :refused,
+    }
+  }
+
+  if @slot.is_unreadable {
+    @last_remark = Remark {
+      text: "The games that were saved in this browser couldn't be read.",
       tone: :refused,
     }
   }

@@ -43,6 +43,26 @@ pub fn Shelf.update(edit self, seen: SavedGame, changed: SavedGame) -> Bool {
   true
 }
 
+// A game or a move that can't be read is left out, so that it doesn't cost all the others.
+pub fn read_shelf(text: Str) -> Shelf? {
+  if json.try_decode<Shelf>(text) is some(whole) { return whole }
+
+  saved = json.parse(text) catch _ { return none }
+  Shelf { games: (try saved.at("games").as_list()).filter_map(salvage) }
+}
+
+fn salvage(game: json.Node) -> SavedGame? {
+  SavedGame {
+    charter: try read_part<Charter>(game.at("charter")),
+    moves: (try game.at("moves").as_list()).filter_map(move => read_part<Placement>(move)),
+    hints: read_part<Size>(game.at("hints")) else 0,
+  }
+}
+
+fn read_part<T: Json + Owned>(part: json.Node) -> T? {
+  part.decode<T>() catch _ { return none }
+}
+
 // How a town is written in an address, as in "city-42".
 pub fn slug(charter: Charter) -> Text { "{charter.scale.name}-{charter.number}" }
 

@@ -154,6 +154,7 @@ test "a saved move that can't be read costs no other move, and no other town" {
 
   lay(tab, "Bog", ["C4"])
   expect other.count(css(".square.laid")) == 1
+  expect (tab.stored(:local, "towns.replaced") else "").contains("swamp")
 }
 
 // Each is put in just after the text that it's paired with.

@@ -1,4 +1,5 @@
 // A player's attempt at a town's history, and the moves that change it.
+import json { Json }
 import ./change { leads_to }
 import ./column { Column }
 import ./era { Era }
@@ -8,6 +9,7 @@ import ./tile { Tile }
 import ./town { Town, count_laid, untouched }
 
 pub data Placement { era: Era, square: Square, tile: Tile }
+pub Placement is Json
 
 pub type Refusal = does_not_fit | none_left | already_there
 
