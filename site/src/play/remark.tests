@@ -1,3 +1,4 @@
+import ../founding/atlas { Charter, found }
 import ../rules/samples {
   bog_move, castle_move, mound_move, pond_move, small_town, square_a, square_b,
 }
@@ -14,4 +15,16 @@ test "lifting a tile tells of the older ones that go with it" {
     == "You lifted the bog from C2. That sent 1 older tile back to the tray."
   expect on_lifting(before, Game.replay(small_town(), [bog_move]), pond_move).text
     == "You lifted the pond from C2."
+}
+
+test "a move that explains an oddity still tells of the older tiles that it sends back" {
+  town_191 = found(Charter { scale: :town, number: 191 })
+  bog = Placement { era: :victorian, square: 12, tile: :bog }
+  river = Placement { era: :stuart, square: 12, tile: :river }
+  gasworks = Placement { ..bog, tile: :gasworks }
+  before = Game.replay(town_191.town, [bog, river])
+  after = Game.replay(town_191.town, [bog, river, gasworks])
+  expect placements(before.history) == [bog, river] and placements(after.history) == [gasworks]
+  expect on_laying(town_191, before, after, gasworks).text
+    == "Explained! A gasworks lit the town, and sold its leftover coke in Coke Street. That sent 1 older tile back to the tray."
 }
