@@ -29,6 +29,8 @@ pub fn on_laying(atlas: Atlas, before: Game, after: Game, move: Placement) -> Re
     oddity.is_explained(after.history) and not oddity.is_explained(before.history)
   }
 
+  claim result.text.ends_with(knock_on(before, after, move))
+
   for site in atlas.plan.sites {
     if site.oddity().is_explained(after.history)
         and not site.oddity().is_explained(before.history) {
@@ -42,6 +44,8 @@ pub fn on_laying(atlas: Atlas, before: Game, after: Game, move: Placement) -> Re
 }
 
 pub fn on_lifting(before: Game, after: Game, move: Placement) -> Remark {
+  claim result.text.ends_with(knock_on(before, after, move))
+
   Remark {
     text: "You lifted the {move.tile.noun()} from {reference(move.square)}."
       + knock_on(before, after, move),
@@ -60,6 +64,10 @@ pub fn on_hint(step: Hint) -> Remark {
 
 // Older tiles are out of sight, so the player is told if a move sends any back.
 fn knock_on(before: Game, after: Game, move: Placement) -> Text {
+  claim result.is_empty() == every laid in placements(before.history) {
+    not laid.era.is_older_than(move.era) or placements(after.history).has(laid)
+  }
+
   kept = placements(after.history)
   returned = placements(before.history)
     .count(laid => laid.era.is_older_than(move.era) and not kept.has(laid))
