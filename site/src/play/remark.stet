@@ -31,16 +31,17 @@ pub fn on_laying(atlas: Atlas, before: Game, after: Game, move: Placement) -> Re
 
   claim result.text.ends_with(knock_on(before, after, move))
 
+  warning = knock_on(before, after, move)
   for site in atlas.plan.sites {
     if site.oddity().is_explained(after.history)
         and not site.oddity().is_explained(before.history) {
-      return Remark { text: "Explained! {atlas.tell(site.story.answer)}", tone: :found }
+      return Remark { text: "Explained! {atlas.tell(site.story.answer)}" + warning, tone: :found }
     }
   }
 
   above = after.at(move.era.newer() else :today, move.square)
   told = change.sentence(move.tile, above) else "The {move.tile.noun()} stayed the same."
-  Remark { text: told + knock_on(before, after, move) }
+  Remark { text: told + warning }
 }
 
 pub fn on_lifting(before: Game, after: Game, move: Placement) -> Remark {
