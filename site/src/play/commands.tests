@@ -86,3 +86,15 @@ test "the keys change layer as far as is open, and put a tile down" {
   tab.press("u")
   expect era_shown(tab) == "Today"
 }
+
+test "Escape puts the tile down while a square's tooltip is showing" {
+  tab = open_tab("/")
+  dig(tab)
+  tab.click("Bog, 1 left")
+  tab.hover(square("C4"))
+  wait(1s)
+  expect tab.is_visible(css(".tip"))
+  tab.press("escape")
+  expect tab.attribute("Bog, 1 left", "aria-pressed") == "false"
+  expect not tab.is_visible(css(".tip"))
+}

@@ -1,4 +1,4 @@
-import test_tabs { BrowserTab, css, open_tab }
+import test_tabs { BrowserTab, css, open_tab, wait }
 import ../helpers { dig, drawn_on, river_course, settle_1880, square, tray_tile }
 
 with test_tabs
@@ -43,4 +43,17 @@ test "a river can be swept along its course, and stops when the button is let go
   move_to(tab, square("G5"))
   expect river_course.filter(at => drawn_on(tab, at) == "river") == ["F1", "F2", "F3", "G3", "G4"]
   expect tab.is_enabled("River, 2 left")
+}
+
+test "Escape calls off a drag, so the tile isn't laid where it's let go" {
+  tab = open_tab("/")
+  dig(tab)
+  move_to(tab, tray_tile("Bog"))
+  tab.pointer_down()
+  move_to(tab, square("C5"))
+  wait(each(0s, 1s))
+  tab.press("escape")
+  move_to(tab, square("C4"))
+  tab.pointer_up()
+  expect drawn_on(tab, "C4") == "green"
 }
