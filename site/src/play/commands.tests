@@ -98,3 +98,36 @@ test "Escape puts the tile down while a square's tooltip is showing" {
   expect tab.attribute("Bog, 1 left", "aria-pressed") == "false"
   expect not tab.is_visible(css(".tip"))
 }
+
+test "one Escape empties the hand, wherever the pointer or the focus has come to rest" {
+  tab = open_tab("/")
+  dig(tab)
+  for target in [square("C4"), square("A1"), "How to play", "Changes", css("#case-1 > button")] {
+    for uses_keys in [false, true] {
+      tab.click("Bog, 1 left")
+      if uses_keys {
+        tab.press_in(target, "tab")
+        tab.press("shift+tab")
+      } else {
+        tab.hover(target)
+      }
+
+      wait(1s)
+      tab.press("escape")
+      expect tab.attribute("Bog, 1 left", "aria-pressed") == "false"
+    }
+  }
+}
+
+test "in a dialog, Escape closes that, and leaves the tile in the hand" {
+  tab = open_tab("/")
+  dig(tab)
+  lay(tab, "Station", ["D5"])
+  tab.click("Bog, 1 left")
+  for path in ["Changes", "How to play", "Towns", "Towns/Start this town again"] {
+    for label in path.split('/') { tab.click(label) }
+    expect tab.count(css("dialog")) == 1
+    tab.press("escape")
+    expect tab.count(css("dialog")) == 0 and tab.attribute("Bog, 1 left", "aria-pressed") == "true"
+  }
+}

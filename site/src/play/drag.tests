@@ -1,5 +1,5 @@
 import test_tabs { BrowserTab, css, open_tab, wait }
-import ../helpers { dig, drawn_on, river_course, settle_1880, square, tray_tile }
+import ../helpers { dig, drawn_on, lay, river_course, settle_1880, square, tray_tile }
 
 with test_tabs
 
@@ -56,4 +56,19 @@ test "Escape calls off a drag, so the tile isn't laid where it's let go" {
   move_to(tab, square("C4"))
   tab.pointer_up()
   expect drawn_on(tab, "C4") == "green"
+}
+
+test "so does every other key that empties the hand" {
+  tab = open_tab("/")
+  dig(tab)
+  lay(tab, "Station", ["D5"])
+  for keys in ["control+z", "control+shift+z", "u d"] {
+    move_to(tab, tray_tile("Bog"))
+    tab.pointer_down()
+    move_to(tab, square("C5"))
+    for key in keys.words() { tab.press(key) }
+    move_to(tab, square("C4"))
+    tab.pointer_up()
+    expect drawn_on(tab, "C4") == "green"
+  }
 }
