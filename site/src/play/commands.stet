@@ -2,6 +2,7 @@
 import icons { Icon }
 import widgets/shortcuts { Command }
 import ./book { Book }
+import ./drag
 import ./guide { Guide }
 import ./hand
 import ./session
@@ -27,7 +28,18 @@ pub fn press(event: KeyEvent) {
   if @listener.press(event, commands) is some(order) { obey(order) }
 }
 
+// A tooltip keeps Escape from `press`, and one shows over any square that a tile is aimed at.
+task put_down_on_escape {
+  run while hand.held is not none and not (@is_book_open or @is_guide_open or towns.has_dialog)
+
+  loop {
+    await Window.wait_for_key("Escape")
+    obey(:put_down)
+  }
+}
+
 fn obey(order: Order) {
+  drag.end()
   match order {
     :undo | :redo => {
       hand.put_down()

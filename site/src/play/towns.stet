@@ -7,12 +7,23 @@ import ./session
 import ./shelf { slug }
 
 var is_open = false
+pub live has_dialog = @is_open or ask_to_start_again.running
 
 pub fn open() { @is_open = true }
 
 fn found_town(scale: Scale) {
   @is_open = false
   router.push("?town={slug(Charter { scale, number: 1 + Random.below(most_towns) })}")
+}
+
+action ask_to_start_again() {
+  skip if running
+
+  @is_open = false
+  question = "Lift every tile in {session.atlas.name}?"
+  if await dialog.confirm(question, accept: "Lift them all", is_destructive: true) {
+    session.start_again()
+  }
 }
 
 table blurb(scale: Scale) -> Str {
@@ -46,16 +57,7 @@ view ThisTown() {
     <a href="?town={slug(session.charter)}">"This link"</a>
     " brings you back to them, and gives a friend the same town to explain."
   </p>
-  <button
-    disabled={session.saved.moves.is_empty()}
-    on.click={
-      @is_open = false
-      question = "Lift every tile in {session.atlas.name}?"
-      if await dialog.confirm(question, accept: "Lift them all", is_destructive: true) {
-        session.start_again()
-      }
-    }
-  >
+  <button disabled={session.saved.moves.is_empty()} on.click={ask_to_start_again()}>
     "Start this town again"
   </button>
 }
