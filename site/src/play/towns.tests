@@ -192,6 +192,8 @@ test "the game goes on when the browser won't save it" {
   tab.set_storage_full(true)
   settle_1880(tab)
   expect drawn_on(tab, "C4") == "bog" and drawn_on(tab, "D5") == "station"
+  tab.click("Towns")
+  expect tab.has_text(css("dialog"), "This browser couldn't save your latest tiles.")
 }
 
 test "a history that's playing doesn't carry on in the next town" {
