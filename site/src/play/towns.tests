@@ -196,6 +196,21 @@ test "the game goes on when the browser won't save it" {
   expect tab.has_text(css("dialog"), "This browser couldn't save your latest tiles.")
 }
 
+test "Towns says that the tiles are saved exactly when a reload would bring them all back" {
+  tab = open_tab("/")
+  dig(tab)
+  tab.set_storage_full(each(false, true))
+  lay(tab, "Bog", ["C4"])
+  tab.set_storage_full(each(false, true))
+  lay(tab, "Station", ["D5"])
+  tab.click("Towns")
+  is_promised = tab.has_text(css("dialog"), "Your tiles are saved")
+
+  tab.reload()
+  tab.click("1880")
+  expect is_promised == (tab.count(css(".square.laid")) == 2)
+}
+
 test "a history that's playing doesn't carry on in the next town" {
   tab = open_tab("/")
   reach_the_beginning(tab)
