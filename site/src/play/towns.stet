@@ -53,9 +53,13 @@ view ThisTown() {
     "{session.atlas.name}, {session.charter.scale.label.lower_ascii()} no. {session.charter.number}"
   </h3>
   <p>
-    "Your tiles are saved in this browser. "
+    if session.has_unsaved_work {
+      "This browser couldn't save your latest tiles. "
+    } else {
+      "Your tiles are saved in this browser. "
+    }
     <a href="?town={slug(session.charter)}">"This link"</a>
-    " brings you back to them, and gives a friend the same town to explain."
+    " brings you back here, and gives a friend the same town to explain."
   </p>
   <button disabled={session.saved.moves.is_empty()} on.click={ask_to_start_again()}>
     "Start this town again"
