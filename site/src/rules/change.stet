@@ -88,6 +88,9 @@ pub table wording(older: Tile, newer: Tile) -> Str? {
 
 // Staying the same is the first of the listed changes, and is open to every tile.
 pub fn leads_to(older: Tile, newer: Tile) -> Bool {
+  // The first rule is stated with this function, so this holds it to the list.
+  claim if older == newer { result } else { result == (wording(older, newer) is not none) }
+
   older == newer or wording(older, newer) is not none
 }
 
