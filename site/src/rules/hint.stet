@@ -1,4 +1,6 @@
 // Hints, which are read from the town's own past.
+import ./change { presumed_tile_fits }
+import ./column { Column }
 import ./era { Era }
 import ./game { Game, Placement }
 import ./oddity { Oddity }
@@ -23,10 +25,34 @@ pub spec fn is_sound(hint: Hint, game: Game) -> Bool {
   }
 }
 
+// How far a layer of a square is from the town's own. A wrong tile is further than a missing one.
+spec fn distance(column: Column, own: Column, era: Era) -> Int {
+  if column.laid(era) == own.laid(era) { 0 } else if column.laid(era) is none { 1 } else { 2 }
+}
+
+// Whether following a hint brings its square, in its era, nearer to the town's own past.
+pub spec fn makes_headway(hint: Hint, game: Game) -> Bool {
+  Placement { era, square, tile } = hint.placement()
+  (column, own) = (game.history[square], game.town.past[square])
+  wanted = if hint is :lay(_) { tile } else { column.presumed(era) }
+  column.accepts(era, wanted)
+    and distance(column.with_tile(era, wanted), own, era) < distance(column, own, era)
+}
+
 // The next step that brings the oddity's squares closer to the town's own past.
 pub fn hint_for(game: Game, oddity: Oddity) -> Hint? {
   claim if game.town.oddities.has(oddity) { (result is none) == oddity.is_explained(game.history) }
-  claim if result is some(hint) { is_sound(hint, game) }
+  claim if result is some(hint) { is_sound(hint, game) and makes_headway(hint, game) }
+
+  // It never skips a layer in which one of the oddity's squares has still to be mended.
+  claim if result is some(hint) {
+    every square in oddity.sites(game.town.past) {
+      every newer: Era {
+        if hint.placement().era.is_older_than(newer) { not differs(game, newer, square) }
+      }
+    }
+  }
+
   claim never panics
 
   if oddity.is_explained(game.history) { return none }
@@ -58,13 +84,14 @@ spec fn first_differs(game: Game, era: Era, square: Square) -> Bool {
 // The step for a square that first differs from the town's own past in this era.
 fn mend(game: Game, first_era: Era, first_square: Square) -> Hint {
   proved require first_differs(game, first_era, first_square)
-  claim is_sound(result, game)
+  claim is_sound(result, game) and makes_headway(result, game)
+  claim not result.placement().era.is_older_than(first_era)
   claim never panics
   claim terminates
 
   var era = first_era, square = first_square
   loop {
-    invariant first_differs(game, era, square)
+    invariant first_differs(game, era, square) and not era.is_older_than(first_era)
     decreases era.depth()
 
     tile = game.town.past[square].laid(era) else return lifting(game, era, square)
@@ -81,6 +108,14 @@ fn mend(game: Game, first_era: Era, first_square: Square) -> Hint {
 }
 
 fn lifting(game: Game, era: Era, square: Square) -> Hint {
+  proved require differs(game, era, square) and game.history[square].laid(era) is not none
+  claim is_sound(result, game) and makes_headway(result, game) and result.placement().era == era
+
+  prove game.history[square].accepts(era, game.history[square].presumed(era)) by {
+    newer = Era.all[era.depth() - 1]
+    presumed_tile_fits(game.at(newer, square), newer, era)
+  }
+
   :lift(Placement { era, square, tile: game.at(era, square) })
 }
 

@@ -2,9 +2,10 @@
 // of this file is compiled.
 import ./era { Era, era_count }
 import ./game { Game, Placement, own_game }
+import ./hint { hint_for }
 import ./oddity { Oddity }
 import ./square { Square, square_count }
-import ./trail { can_reach, frontier, is_on_track, is_open, past_eras, progress }
+import ./trail { can_reach, frontier, is_on_track, is_open, next_era, past_eras, progress }
 
 spec fn is_solved(game: Game) -> Bool {
   every oddity in game.town.oddities { oddity.is_explained(game.history) }
@@ -59,6 +60,34 @@ pub proof fn every_town_can_be_won(game: Game) {
     oddity.is_explained(game.history) or is_on_track(game, oddity, :today)
   } by {
     follower_is_on_track(game, own_game(game.town), oddity, :victorian)
+  }
+}
+
+// A hint never lies beneath the era in which its oddity needs a tile, so it can be turned to.
+pub proof fn a_hint_is_within_reach(game: Game, oddity: Oddity, era: Era) {
+  require game.town.oddities.has(oddity) and next_era(game, oddity) == era
+  claim hint_for(game, oddity) is some(hint) and not hint.placement().era.is_older_than(era)
+
+  step = hint_for(game, oddity) else return
+  if not step.placement().era.is_older_than(era) { return }
+
+  // Otherwise the oddity's squares would match the town's own past, and it would need no tile.
+  past = game.town.past
+  prove oddity.is_explained(past)
+  prove every square in oddity.place {
+    if past[square].at(oddity.era) == oddity.cause {
+      game.at(era, square) == past[square].at(era)
+        and can_reach(game.town, oddity, era, game.at(era, square))
+    }
+  } by {
+    prove oddity.sites(past).has(square)
+    real_trail_reaches(own_game(game.town), oddity, square, era)
+  }
+
+  prove if era == oddity.era {
+    oddity.is_explained(game.history)
+  } else {
+    is_on_track(game, oddity, era)
   }
 }
 
