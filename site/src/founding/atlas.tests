@@ -1,7 +1,8 @@
 import ../rules/game { Game, Placement, placements }
 import ../rules/hint { hint_for }
+import ../rules/oddity { Oddity }
 import ../rules/square { square_count }
-import ../rules/trail { frontier, next_era }
+import ../rules/trail { can_carry_on, frontier, next_era }
 
 test "a charter always gives the same town, and the next gives another" {
   charter = Charter { scale: :town, number: 7 }
@@ -49,6 +50,17 @@ fn blunder(edit game: Game, edit rng: Rng) {
   }
 }
 
+// If a card says that its tile has gone elsewhere, lifting one in that era has to bring it back.
+fn expect_tile_within_reach(game: Game, oddity: Oddity, era: Era) {
+  if can_carry_on(game, oddity, era) { return }
+
+  expect placements(game.history).filter(laid => laid.era == era).any(laid => {
+    var freed = copy game
+    freed.lift(era, laid.square)
+    can_carry_on(freed, oddity, era)
+  })
+}
+
 test "hints lead out of any muddle" (charter: Charter, seed: u16) {
   var game = Game(found(charter).town)
   var rng = random.new(seed)
@@ -57,6 +69,8 @@ test "hints lead out of any muddle" (charter: Charter, seed: u16) {
   for _ in 0..200 {
     limit = frontier(game) else break
     waiting = game.town.oddities.filter(oddity => next_era(game, oddity) == limit)
+    for oddity in waiting { expect_tile_within_reach(game, oddity, limit) }
+
     hint =
       hint_for(game, rng.choice(waiting) else panic("nothing is waiting")) else panic("no hint")
     expect not hint.placement().era.is_older_than(limit)
