@@ -1,6 +1,6 @@
 // A player's attempt at a town's history, and the moves that change it.
 import json { Json }
-import ./change { leads_to }
+import ./change { leads_to, presumed_tile_fits }
 import ./column { Column }
 import ./era { Era }
 import ./oddity { History }
@@ -125,6 +125,11 @@ pub fn Game.lift(edit self, era: Era, square: Square) {
 
   claim every other in 0..square_count { other == square or @history[other] == old @history[other] }
   claim identical(@town, old @town)
+
+  // The presumed tile always fits, so going back to it is never refused.
+  prove era == :today or @history[square].accepts(era, @history[square].presumed(era)) by {
+    if era.newer() is some(newer) { presumed_tile_fits(@at(newer, square), newer, era) }
+  }
 
   @lay(Placement { era, square, tile: @history[square].presumed(era) })
 }

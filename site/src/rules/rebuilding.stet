@@ -22,6 +22,7 @@ pub proof fn placements_rebuild_the_game(game: Game) {
       prove mention(moves, game.history, era, square)
     }
 
+    // Two columns with the same tiles laid in them are the same column.
     laid_tiles_decide(rebuilt[square], game.history[square], :beginning)
   }
 }

@@ -71,9 +71,8 @@ pub proof fn a_hint_is_within_reach(game: Game, oddity: Oddity, era: Era) {
   step = hint_for(game, oddity) else return
   if not step.placement().era.is_older_than(era) { return }
 
-  // Otherwise the oddity's squares would match the town's own past, and it would need no tile.
+  // Otherwise the oddity's squares would match the town's own past in this era.
   past = game.town.past
-  prove oddity.is_explained(past)
   prove every square in oddity.place {
     if past[square].at(oddity.era) == oddity.cause {
       game.at(era, square) == past[square].at(era)
@@ -84,6 +83,7 @@ pub proof fn a_hint_is_within_reach(game: Game, oddity: Oddity, era: Era) {
     real_trail_reaches(own_game(game.town), oddity, square, era)
   }
 
+  // And then it would need no tile here.
   prove if era == oddity.era {
     oddity.is_explained(game.history)
   } else {
