@@ -91,6 +91,22 @@ test "nothing that's done in a tab which missed some moves loses them, or their 
   expect tab.is_disabled("Undo") and tab.is_disabled("Redo")
 }
 
+fn take_hint_behind(tab: BrowserTab) {
+  game = stored_game(tab)
+  shelf = Shelf { games: [SavedGame { ..game, hints: game.hints + 1 }] }
+  tab.store(:local, "towns", json.encode(shelf), is_heard: false)
+}
+
+test "a Redo that's refused because of a missed hint can be tried again" {
+  tab = open_tab("/")
+  settle_1880(tab)
+  tab.click("Undo")
+  take_hint_behind(tab)
+  tab.click("Redo")
+  tab.press("control+shift+z")
+  expect drawn_on(tab, "D5") == "station"
+}
+
 fn stored_game(tab: BrowserTab) -> SavedGame {
   json.decode<Shelf>(tab.stored(:local, "towns") else "").games[0]
 }
