@@ -68,14 +68,8 @@ test "a tab that missed another's moves catches up, and doesn't save over them" 
 
 type Saving = lay | lift | undo | redo | hint | start_again
 
-test "nothing that's done in a tab which missed some moves loses them, or their hints" {
-  tab = open_tab("/")
-  settle_1880(tab)
-  tab.click("Undo")
-  play_on_behind(tab)
-  before = stored_game(tab)
-
-  match each(Saving.all) {
+fn try_saving(tab: BrowserTab, saving: Saving) {
+  match saving {
     :lay => lay(tab, "Station", ["B3"])
     :lift => tab.press_in(square("C4"), "delete")
     :undo => tab.click("Undo")
@@ -85,7 +79,16 @@ test "nothing that's done in a tab which missed some moves loses them, or their 
       tab.click(label)
     }
   }
+}
 
+test "nothing that's done in a tab which missed some moves loses them, or their hints" {
+  tab = open_tab("/")
+  settle_1880(tab)
+  tab.click("Undo")
+  play_on_behind(tab)
+  before = stored_game(tab)
+
+  try_saving(tab, each(Saving.all))
   expect stored_game(tab) == before
   expect_shown(tab, Game.replay(found(before.charter).town, before.moves))
   expect tab.is_disabled("Undo") and tab.is_disabled("Redo")
@@ -105,6 +108,20 @@ test "a Redo that's refused because of a missed hint can be tried again" {
   tab.click("Redo")
   tab.press("control+shift+z")
   expect drawn_on(tab, "D5") == "station"
+}
+
+test "whatever save is refused, Undo and Redo still lead where they did" {
+  tab = open_tab("/")
+  settle_1880(tab)
+  tab.click("Undo")
+  take_hint_behind(tab)
+  try_saving(tab, each(Saving.all))
+  for (label, laid) in [("Redo", 2), ("Undo", 1), ("Undo", 0)] {
+    tab.click(label)
+    expect stored_game(tab).moves.size == laid
+  }
+
+  expect tab.is_disabled("Undo")
 }
 
 fn stored_game(tab: BrowserTab) -> SavedGame {
