@@ -120,26 +120,33 @@ pub fn lift(square: Square) {
 }
 
 fn keep(after: Game, said: Remark) {
-  @steps.record(@saved.moves)
-  if set_moves(placements(after.history)) { @last_remark = said }
+  if take_step(placements(after.history)) { @last_remark = said }
+}
+
+// Changes the moves in a way that can be undone. The steps only change once a save is accepted.
+fn take_step(moves: List<Placement>) -> Bool {
+  earlier = @saved.moves
+  if not set_moves(moves) { return false }
+  @steps.record(earlier)
+  true
 }
 
 pub fn undo_move() {
-  var moves = copy @saved.moves
-  if @steps.undo(edit moves) { go_back_to(moves) }
+  var moves = copy @saved.moves, stepped = copy @steps
+  if stepped.undo(edit moves) and go_back_to(moves) { @steps = stepped }
 }
 
 pub fn redo_move() {
-  var moves = copy @saved.moves
-  if @steps.redo(edit moves) { go_back_to(moves) }
+  var moves = copy @saved.moves, stepped = copy @steps
+  if stepped.redo(edit moves) and go_back_to(moves) { @steps = stepped }
 }
 
 // Shows the newest era that differs, so that nothing is undone out of sight.
-fn go_back_to(moves: List<Placement>) {
+fn go_back_to(moves: List<Placement>) -> Bool {
   changed = moves.filter(move => not @saved.moves.has(move))
     + @saved.moves.filter(move => not moves.has(move))
   @chosen_era = changed.min_by(move => move.era.depth())?.era else @era
-  _ = set_moves(moves)
+  set_moves(moves)
 }
 
 fn set_moves(moves: List<Placement>) -> Bool {
@@ -168,8 +175,7 @@ pub fn count_hint(said: Remark) {
 }
 
 pub fn start_again() {
-  @steps.record(@saved.moves)
-  if set_moves([]) { show_era(:today) }
+  if take_step([]) { show_era(:today) }
 }
 
 pub fn hush() { @last_remark = none }
