@@ -1,5 +1,4 @@
 // Founds a town from its number. The same number and scale always give the same town.
-import json { Json }
 import random { Rng }
 import ../rules/era { Era }
 import ../rules/game { Game }
@@ -21,7 +20,6 @@ pub type TownNumber = Int where 1 <= it <= most_towns
 
 // All that it takes to found a town again, which is what a link or a saved game holds.
 pub data Charter { scale: Scale, number: TownNumber }
-pub Charter is Json
 
 // A puzzle with all that's needed to draw it.
 pub type Atlas {

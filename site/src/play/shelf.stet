@@ -43,24 +43,23 @@ pub fn Shelf.update(edit self, seen: SavedGame, changed: SavedGame) -> Bool {
   true
 }
 
+// A damaged shelf, whose parts are still to be read one by one.
+data LooseShelf is Json { games: List<json.RawJson> }
+data LooseGame is Json { charter: Charter, moves: List<json.RawJson>, hints: json.RawJson? }
+
 // A game or a move that can't be read is left out, so that it doesn't cost all the others.
 pub fn read_shelf(text: Str) -> Shelf? {
   if json.try_decode<Shelf>(text) is some(whole) { return whole }
-
-  saved = json.parse(text) catch _ { return none }
-  Shelf { games: (try saved.at("games").as_list()).filter_map(salvage) }
+  Shelf { games: (try json.try_decode<LooseShelf>(text)).games.filter_map(salvage) }
 }
 
-fn salvage(game: json.Node) -> SavedGame? {
+fn salvage(written: json.RawJson) -> SavedGame? {
+  game = try json.try_decode<LooseGame>(written.text())
   SavedGame {
-    charter: try read_part<Charter>(game.at("charter")),
-    moves: (try game.at("moves").as_list()).filter_map(move => read_part<Placement>(move)),
-    hints: read_part<Size>(game.at("hints")) else 0,
+    charter: game.charter,
+    moves: game.moves.filter_map(move => json.try_decode<Placement>(move.text())),
+    hints: json.try_decode<Size>(game.hints?.text() else "") else 0,
   }
-}
-
-fn read_part<T: Json + Owned>(part: json.Node) -> T? {
-  part.decode<T>() catch _ { return none }
 }
 
 // How a town is written in an address, as in "city-42".
