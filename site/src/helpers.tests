@@ -1,7 +1,9 @@
 // Steps for playing the first town, Norchester. Its own past has a bog and a station in 1880, a
 // river and a pond in 1700, a ferry in 1300, a ruin in AD 900, a heath and a fort in AD 200, and a
 // stone circle at the beginning.
-import test_tabs { BrowserTab, css }
+import json
+import test_tabs { BrowserTab, css, open_blank_tab }
+import ./play/shelf { SavedGame, Shelf }
 
 pub fn square(reference: Str) -> Text { css("#square-{reference}") }
 
@@ -22,6 +24,16 @@ pub fn lay_any_tile(tab: BrowserTab) {
 }
 
 pub fn commentary(tab: BrowserTab) -> Text { tab.texts(css(".commentary p")).join("") }
+
+pub fn tally(tab: BrowserTab) -> Text { tab.texts(css(".tally")).join("") }
+
+// Opens the page in a browser that has saved these games, at the first of them.
+pub fn open_with(games: List<SavedGame>) -> BrowserTab {
+  tab = open_blank_tab()
+  tab.store(:local, "towns", json.encode(Shelf { games }))
+  tab.visit("/")
+  tab
+}
 
 pub fn era_shown(tab: BrowserTab) -> Text {
   tab.texts(css(".stratum[aria-current] .date")).join("")

@@ -1,5 +1,11 @@
 import test_tabs { BrowserTab, css, open_tab, wait }
-import ../helpers { dig, drawn_on, lay, river_course, settle_1880, square, tray_tile }
+import ../founding/atlas { Charter, TownNumber, found }
+import ../helpers {
+  dig, drawn_on, lay, open_with, river_course, settle_1880, square, tally, tray_tile,
+}
+import ../rules/era { Era }
+import ../rules/game { placements }
+import ./shelf { SavedGame }
 
 with test_tabs
 
@@ -70,5 +76,68 @@ test "so does every other key that empties the hand" {
     move_to(tab, square("C4"))
     tab.pointer_up()
     expect drawn_on(tab, "C4") == "green"
+  }
+}
+
+fn sweep(tab: BrowserTab, references: [Str]) {
+  tab.hover(square(references[0]))
+  tab.pointer_down()
+  for at in references[1..] { tab.hover(square(at)) }
+  tab.pointer_up()
+}
+
+// A drag takes Chromium, where animation is slow.
+fn open_still(game: SavedGame) -> BrowserTab {
+  tab = open_with([game])
+  tab.set_reduced_motion(true)
+  tab
+}
+
+// Opens a market town with its own past laid as far down as an era.
+fn open_dug_to(number: TownNumber, era: Era) -> BrowserTab {
+  charter = Charter { scale: :town, number }
+  moves = placements(found(charter).town.past).filter(move => not move.era.is_older_than(era))
+  open_still(SavedGame { charter, moves })
+}
+
+// Ashchester's gatehouse stands in the line of its wall.
+fn reach_the_gatehouse() -> BrowserTab {
+  tab = open_dug_to(1, :stuart)
+  lay(tab, "Gatehouse", ["B4"])
+  tab
+}
+
+test "a wall can be swept, and passes over the gatehouse in its line" {
+  tab = reach_the_gatehouse()
+  course = ["C2", "B2", "B3", "B4", "B5", "B6", "C6"]
+  tab.click(tray_tile("Town wall"))
+  sweep(tab, course)
+  expect course.map(at => drawn_on(tab, at))
+    == ["wall", "wall", "wall", "gate", "wall", "wall", "wall"]
+  expect tab.is_disabled("Town wall, 0 left") and tally(tab) == "5 of 9 explained"
+}
+
+test "a sweep that starts and ends on a laid tile leaves it, and a plain click replaces it" {
+  tab = reach_the_gatehouse()
+  tab.click(tray_tile("Town wall"))
+  sweep(tab, ["B4", "B3", "B4"])
+  expect drawn_on(tab, "B3") == "wall" and drawn_on(tab, "B4") == "gate"
+  expect tab.is_enabled("Town wall, 5 left")
+
+  tab.click(square("B4"))
+  expect drawn_on(tab, "B4") == "wall" and tab.is_enabled("Gatehouse, 1 left")
+}
+
+test "a river that's swept over a trail leaves its older tiles in place" {
+  tab = open_dug_to(24, :roman)
+  tab.click("1700")
+  for at in ["G3", "G4"] { tab.press_in(square(at), "delete") }
+  tab.click(tray_tile("River"))
+  sweep(tab, ["G5", "G4", "G3"])
+  expect ["G5", "G4", "G3"].map(at => drawn_on(tab, at)) == ["bog", "river", "river"]
+  expect tally(tab) == "8 of 9 explained"
+  for (date, tile) in [("AD 900", "hollow"), ("AD 200", "arena")] {
+    tab.click(date)
+    expect drawn_on(tab, "G5") == tile
   }
 }

@@ -1,11 +1,9 @@
 import test_tabs { BrowserTab, css, open_blank_tab, open_tab, wait }
 import ../helpers {
-  commentary, dig, drawn_on, era_shown, lay, lay_any_tile, reach_the_beginning, settle_1880, square,
+  commentary, dig, drawn_on, era_shown, lay, lay_any_tile, reach_the_beginning, settle_1880, square, tally,
 }
 
 with test_tabs
-
-fn tally(tab: BrowserTab) -> Text { tab.texts(css(".tally")).join("") }
 
 test "a game is picked up where it was left" {
   tab = open_tab("/")
