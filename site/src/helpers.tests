@@ -35,6 +35,11 @@ pub fn open_with(games: List<SavedGame>) -> BrowserTab {
   tab
 }
 
+// The game that was saved last.
+pub fn stored_game(tab: BrowserTab) -> SavedGame {
+  json.decode<Shelf>(tab.stored(:local, "towns") else "").games[0]
+}
+
 pub fn era_shown(tab: BrowserTab) -> Text {
   tab.texts(css(".stratum[aria-current] .date")).join("")
 }

@@ -30,7 +30,7 @@ pub fn enter_square(event: PointerEvent, square: Square) {
     :carry(tile) => hand.pick_up(tile)
     :sweep(from) => {
       for swept in [from, square] {
-        if hand.can_lay_on(swept) { hand.touch(swept) }
+        if hand.can_sweep_over(swept) { hand.touch(swept) }
       }
     }
   }

@@ -1,10 +1,13 @@
+import random { Rng }
 import test_tabs { BrowserTab, css, open_tab, wait }
 import ../founding/atlas { Charter, TownNumber, found }
 import ../helpers {
-  dig, drawn_on, lay, open_with, river_course, settle_1880, square, tally, tray_tile,
+  dig, drawn_on, lay, open_with, river_course, settle_1880, square, stored_game, tally, tray_tile,
 }
 import ../rules/era { Era }
-import ../rules/game { placements }
+import ../rules/game { Game, Placement, placements }
+import ../rules/square as squares { Square, reference, square_count }
+import ../rules/tile { Tile }
 import ./shelf { SavedGame }
 
 with test_tabs
@@ -79,7 +82,7 @@ test "so does every other key that empties the hand" {
   }
 }
 
-fn sweep(tab: BrowserTab, references: [Str]) {
+fn sweep(tab: BrowserTab, references: List<Text>) {
   tab.hover(square(references[0]))
   tab.pointer_down()
   for at in references[1..] { tab.hover(square(at)) }
@@ -109,7 +112,7 @@ fn reach_the_gatehouse() -> BrowserTab {
 
 test "a wall can be swept, and passes over the gatehouse in its line" {
   tab = reach_the_gatehouse()
-  course = ["C2", "B2", "B3", "B4", "B5", "B6", "C6"]
+  course: List<Text> = ["C2", "B2", "B3", "B4", "B5", "B6", "C6"]
   tab.click(tray_tile("Town wall"))
   sweep(tab, course)
   expect course.map(at => drawn_on(tab, at))
@@ -140,4 +143,66 @@ test "a river that's swept over a trail leaves its older tiles in place" {
     tab.click(date)
     expect drawn_on(tab, "G5") == tile
   }
+}
+
+fn squares_that_take(game: Game, era: Era, tile: Tile) -> List<Square> {
+  List
+    .filled_by(square_count, square => Placement { era, square, tile })
+    .filter(move => game.refusal(move) is none)
+    .map(move => move.square)
+}
+
+// Lays the town's own past above an era. From there down, each tile but the one that's kept back
+// goes wherever it fits, and by choice where that one could go too.
+fn muddle(charter: Charter, era: Era, kept_back: Tile, edit rng: Rng) -> Game {
+  town = found(charter).town
+  own = placements(town.past)
+  var game = Game.replay(town, own.filter(move => era.is_older_than(move.era)))
+  wanted = squares_that_take(game, era, kept_back)
+  for move in own {
+    if era.is_older_than(move.era) or move.tile == kept_back { continue }
+    open = squares_that_take(game, move.era, move.tile)
+    square = rng.choice(open.filter(at => wanted.has(at))) else continue
+    game.lay(Placement { ..move, square })
+  }
+
+  game
+}
+
+test "any sweep lays its tile on just the squares with none laid in that era or an older one" {
+  set_time_limit(2m)
+  (era, tile) = each((Era.stuart, Tile.river), (Era.medieval, Tile.wall))
+  var passed_over = Set<Era>()
+  for number in 1..=3 {
+    charter = Charter { scale: :city, number }
+    var rng = random.new(number), game = muddle(charter, era, tile, edit rng)
+    before = placements(game.history)
+    in_the_way = before.filter(laid => not era.is_older_than(laid.era))
+    fitting = squares_that_take(game, era, tile)
+
+    // It takes in every laid tile that it could disturb, and ends where it began.
+    var course = fitting.filter(at => in_the_way.any(laid => laid.square == at))
+    course.append(rng.sample(fitting.filter(at => not course.has(at)), 4))
+    rng.shuffle(edit course[1..])
+    course.push(course[0])
+    for at in course {
+      move = Placement { era, square: at, tile }
+      if in_the_way.first_where(laid => laid.square == at) is some(laid) {
+        passed_over.add(laid.era)
+      } else if game.refusal(move) is none {
+        game.lay(move)
+      }
+    }
+
+    tab = open_still(SavedGame { charter, moves: before })
+    tab.click(era.date)
+    tab.click(tray_tile(tile.label))
+    sweep(tab, course.map(at => reference(at)))
+    after = stored_game(tab).moves
+    expect before.all(laid => after.has(laid))
+    expect after == placements(game.history)
+    tab.close()
+  }
+
+  expect passed_over.has(era) and passed_over.size > 1
 }

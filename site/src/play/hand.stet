@@ -70,6 +70,11 @@ pub fn can_lay_on(square: Square) -> Bool {
   session.game.refusal(Placement { era: session.era, square, tile }) is none
 }
 
+pub fn can_sweep_over(square: Square) -> Bool {
+  tile = @held else return false
+  session.game.can_sweep(Placement { era: session.era, square, tile })
+}
+
 // Lays the tile that's held, or with an empty hand just looks at the square.
 pub fn touch(square: Square) {
   @selected = square

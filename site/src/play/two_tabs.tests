@@ -4,7 +4,7 @@ import random
 import test_tabs { BrowserTab, css, open_tab }
 import ../founding/atlas { Charter, Scale, found }
 import ../helpers {
-  commentary, dig, drawn_on, era_shown, lay, reach_the_beginning, settle_1880, square, tray_tile,
+  commentary, dig, drawn_on, era_shown, lay, reach_the_beginning, settle_1880, square, stored_game, tray_tile,
 }
 import ../rules/era { Era }
 import ../rules/game { Game, Placement, placements }
@@ -122,10 +122,6 @@ test "whatever save is refused, Undo and Redo still lead where they did" {
   }
 
   expect tab.is_disabled("Undo")
-}
-
-fn stored_game(tab: BrowserTab) -> SavedGame {
-  json.decode<Shelf>(tab.stored(:local, "towns") else "").games[0]
 }
 
 type Step = visit | lay | lift | undo | reload

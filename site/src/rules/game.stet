@@ -93,6 +93,23 @@ pub fn Game.lay(edit self, move: Placement) {
   @history[move.square] = @history[move.square].with_tile(move.era, move.tile)
 }
 
+// Whether a sweep lays its tile on a square, or passes over it.
+pub fn Game.can_sweep(self, move: Placement) -> Bool {
+  claim result == (@refusal(move) is none and every era: Era {
+    if era.year <= move.era.year { @history[move.square].laid(era) is none }
+  })
+
+  @refusal(move) is none
+}
+
+// A sweep never removes or replaces a tile that was laid, on any square or in any era.
+pub proof fn a_sweep_keeps_every_tile(game: Game, move: Placement, era: Era, square: Square) {
+  require game.can_sweep(move)
+  claim if game.history[square].laid(era) is some(tile) {
+    played(game.town, game.history, move)[square].laid(era) == tile
+  }
+}
+
 // A player who has followed the town's own past so far is never refused its next tile.
 pub proof fn own_past_can_be_laid(game: Game, newer: Era, era: Era, square: Square) {
   spec past = game.town.past
