@@ -87,7 +87,7 @@ view SquareButton(square: Square, plot: Plot, has_cursor: Bool, on.arrive) {
     aria-label={if @fits { "{@name} (fits)" } else { @name }}
     data-tip="{@name}{@cover}"
     on.focus={on.arrive()}
-    on.click={hand.touch(square)}
+    on.click={drag.click_square(square)}
     on.pointerdown={drag.press_square(event, square)}
     on.pointerenter={drag.enter_square(event, square)}
     on.pointerup={drag.release_on(square)}

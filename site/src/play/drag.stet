@@ -8,6 +8,9 @@ type Drag = carry(Tile) | sweep(from: Square)
 
 var drag: Drag? = none
 
+// The browser takes a sweep that ends where it began for a click, which comes after the drag's end.
+var false_click: Square? = none
+
 fn is_main_button(event: PointerEvent) -> Bool { event.button == 0 and not event.touch }
 
 pub fn press_tile(event: PointerEvent, tile: Tile) {
@@ -15,6 +18,7 @@ pub fn press_tile(event: PointerEvent, tile: Tile) {
 }
 
 pub fn press_square(event: PointerEvent, square: Square) {
+  @false_click = none
   @drag = if is_main_button(event) and hand.held is some(:river | :wall) {
     :sweep(square)
   } else {
@@ -29,6 +33,7 @@ pub fn enter_square(event: PointerEvent, square: Square) {
   match @drag else return {
     :carry(tile) => hand.pick_up(tile)
     :sweep(from) => {
+      @false_click = from
       for swept in [from, square] {
         if hand.can_sweep_over(swept) { hand.touch(swept) }
       }
@@ -37,7 +42,12 @@ pub fn enter_square(event: PointerEvent, square: Square) {
 }
 
 pub fn release_on(square: Square) {
+  if @false_click != square { @false_click = none }
   if @drag is some(:carry(_)) { hand.touch(square) }
+}
+
+pub fn click_square(square: Square) {
+  if @false_click.take() != square { hand.touch(square) }
 }
 
 pub fn end() { @drag = none }

@@ -131,6 +131,23 @@ test "a sweep that starts and ends on a laid tile leaves it, and a plain click r
   expect drawn_on(tab, "B4") == "wall" and tab.is_enabled("Gatehouse, 1 left")
 }
 
+type Laying = click | enter | carry | screen_reader
+
+test "after a sweep has passed over a tile, every other way of laying still replaces it" {
+  set_time_limit(2m)
+  tab = reach_the_gatehouse()
+  tab.click(tray_tile("Town wall"))
+  sweep(tab, ["B4", "B3"])
+  match each(Laying.all) {
+    :click => tab.click(square("B4"))
+    :enter => tab.press_in(square("B4"), "enter")
+    :carry => tab.drag(tray_tile("Town wall"), square("B4"))
+    :screen_reader => tab.fire_event(square("B4"), "click")
+  }
+
+  expect drawn_on(tab, "B4") == "wall" and tab.is_enabled("Gatehouse, 1 left")
+}
+
 test "a river that's swept over a trail leaves its older tiles in place" {
   tab = open_dug_to(24, :roman)
   tab.click("1700")

@@ -99,7 +99,9 @@ pub fn Game.can_sweep(self, move: Placement) -> Bool {
     if era.year <= move.era.year { @history[move.square].laid(era) is none }
   })
 
+  column = @history[move.square]
   @refusal(move) is none
+    and Era.all.all(era => move.era.is_older_than(era) or column.laid(era) is none)
 }
 
 // A sweep never removes or replaces a tile that was laid, on any square or in any era.
