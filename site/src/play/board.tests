@@ -1,5 +1,5 @@
 import test_tabs { BrowserTab, css, open_tab }
-import ../helpers { dig, lay, settle_1700, settle_1880, square }
+import ../helpers { commentary, dig, drawn_on, lay, settle_1700, settle_1880, square }
 
 with test_tabs
 
@@ -43,4 +43,12 @@ test "the tray counts the tiles that are left" {
   lay(tab, "River", ["F1", "F2"])
   expect tab.texts(css(".tray-tile .label")) == ["River", "Pond"]
   expect tab.texts(css(".tray-tile .count")) == ["5", "1"]
+}
+
+test "Backspace, which a Mac labels delete, lifts a tile" {
+  tab = open_tab("/?town=village-2")
+  dig(tab)
+  lay(tab, "Bog", ["C4"])
+  tab.press_in(square("C4"), "backspace")
+  expect commentary(tab) == "You lifted the bog from C4." and drawn_on(tab, "C4") == "green"
 }
