@@ -1,5 +1,7 @@
 import test_tabs { BrowserTab, css, open_tab }
-import ../helpers { commentary, dig, drawn_on, lay, settle_1700, settle_1880, square }
+import ../helpers {
+  commentary, dig, drawn_on, lay, reach_the_beginning, settle_1700, settle_1880, square,
+}
 
 with test_tabs
 
@@ -51,4 +53,35 @@ test "Backspace, which a Mac labels delete, lifts a tile" {
   lay(tab, "Bog", ["C4"])
   tab.press_in(square("C4"), "backspace")
   expect commentary(tab) == "You lifted the bog from C4." and drawn_on(tab, "C4") == "green"
+}
+
+// What's shown and saved after the key is pressed on a bare square, a laid tile, a trail's top, and
+// a finished history.
+fn outcomes_of(key: Str) -> List<(Text, Text?)> {
+  tab = open_tab("/", browser: key)
+  tab.set_frame_rate(4)
+  reach_the_beginning(tab)
+  var outcomes = List<(Text, Text?)>()
+  for is_finished in [false, true] {
+    if is_finished {
+      tab.click("1500 BC")
+      lay(tab, "Stone circle", ["B2"])
+    }
+
+    for (date, at) in [("Today", "C4"), ("1880", "A1"), ("1880", "C4"), ("AD 200", "C3")] {
+      tab.click(date)
+      before = tab.stored(:local, "towns")
+      tab.press_in(square(at), key)
+      outcomes.push((tab.screen(), tab.stored(:local, "towns")))
+      if tab.stored(:local, "towns") != before { tab.click("Undo") }
+    }
+  }
+
+  outcomes
+}
+
+test "wherever it's pressed on the map, Backspace does just what Delete does" {
+  set_time_limit(2m)
+  modifier = each("", "shift+")
+  expect outcomes_of("{modifier}backspace") == outcomes_of("{modifier}delete")
 }
