@@ -94,6 +94,7 @@ view SquareButton(square: Square, plot: Plot, has_cursor: Bool, on.arrive) {
     on.keydown.enter={hand.touch(square)}
     on.keydown.space.prevent={hand.touch(square)}
     on.keydown.delete={session.lift(square)}
+    on.keydown.backspace.prevent={session.lift(square)}
   >
     <path class="face" d={plot.outline}/>
     <path class="frame" d={plot.frame}/>

@@ -42,7 +42,7 @@ pub view Guide(on.close) {
     <div class="wide-only">
       <h3>"Mouse and keys"</h3>
       <p>
-        "Drag along a river or a wall to lay it in one sweep. On the map, the arrows move, Enter lays a tile and Delete lifts one."
+        "Drag along a river or a wall to lay it in one sweep. On the map, the arrows move, Enter lays a tile, and Delete or Backspace lifts one."
       </p>
       <shortcuts.Sheet commands={commands.commands}/>
     </div>
