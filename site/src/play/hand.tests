@@ -1,5 +1,5 @@
 import test_tabs { BrowserTab, css, open_tab }
-import ../helpers { commentary, dig, drawn_on, lay, square }
+import ../helpers { commentary, dig, drawn_on, lay, reach_the_beginning, square }
 
 with test_tabs
 
@@ -48,4 +48,21 @@ test "a town can be finished on hints alone, which are counted" {
   }
 
   expect tab.has_text(css(".finale"), "You explained its 6 oddities with 15 tiles and 15 hints.")
+}
+
+test "a hint that's asked for three times counts once, and starting again keeps the count" {
+  tab = open_tab("/?town=village-2")
+  dig(tab)
+  for _ in 0..3 {
+    ask_about(tab, "2")
+    expect commentary(tab) == "The archives show a bog at C4 in 1880."
+  }
+
+  tab.click(square("C4"))
+  expect drawn_on(tab, "C4") == "bog"
+  for label in ["Towns", "Start this town again", "Lift them all"] { tab.click(label) }
+  tab.reload()
+  reach_the_beginning(tab)
+  lay(tab, "Stone circle", ["B2"])
+  expect tab.has_text(css(".finale"), "You explained its 6 oddities with 15 tiles and 1 hint.")
 }
