@@ -1,5 +1,8 @@
+import random
 import test_tabs { BrowserTab, css, open_tab }
-import ../helpers { commentary, dig, drawn_on, lay, reach_the_beginning, square }
+import ../helpers {
+  commentary, dig, drawn_on, lay, reach_the_beginning, square, stored_game, tray_tile,
+}
 
 with test_tabs
 
@@ -65,4 +68,52 @@ test "a hint that's asked for three times counts once, and starting again keeps 
   reach_the_beginning(tab)
   lay(tab, "Stone circle", ["B2"])
   expect tab.has_text(css(".finale"), "You explained its 6 oddities with 15 tiles and 1 hint.")
+}
+
+// Lays the station where it explains nothing, or lifts it from there.
+fn move_the_station(tab: BrowserTab) {
+  if drawn_on(tab, "B3") == "station" { return tab.press_in(square("B3"), "delete") }
+  tab.press("escape")
+  lay(tab, "Station", ["B3"])
+}
+
+type Between =
+  | nothing
+  | look_around
+  | refused_move
+  | move
+  | move_and_undo
+  | other_tab
+  | other_tab_twice
+
+test "a hint is free exactly when it's the last one given, and no tile has changed since" {
+  set_time_limit(2m)
+  (tab, other) = (open_tab("/"), open_tab("/"))
+  for opened in [tab, other] { dig(opened) }
+  var rng = random.new(1), last: Text? = none, counted = 0
+  for turn in 0..Between.all.size * 5 {
+    ask_about(tab, if rng.chance(0.25) { "1" } else { "2" })
+    hint = commentary(tab)
+    if last != hint { counted += 1 }
+    last = hint
+    expect hint.starts_with("The archives show") and stored_game(tab).hints == counted
+
+    between = Between.all[turn % Between.all.size]
+    if between is not :nothing | :look_around | :refused_move { last = none }
+    match between {
+      :nothing => {}
+      :look_around => for label in ["Today", "Towns", "Close", "1880"] { tab.click(label) }
+      :refused_move => {
+        tab.press("escape")
+        lay(tab, "Bog", ["C3"])
+      }
+      :move => move_the_station(tab)
+      :move_and_undo => {
+        move_the_station(tab)
+        tab.click("Undo")
+      }
+      :other_tab => move_the_station(other)
+      :other_tab_twice => for _ in 0..2 { move_the_station(other) }
+    }
+  }
 }
