@@ -6,7 +6,6 @@ import ../rules/oddity { Oddity }
 import ../rules/square { Square }
 import ../rules/tile { Tile }
 import ./playback
-import ./remark
 import ./session
 
 var picked: Tile? = none
@@ -62,7 +61,7 @@ pub fn take_hint(oddity: Oddity) {
   go_to(step.placement().era)
   @selected = step.placement().square
   if step is :lay(move) { @picked = move.tile }
-  session.count_hint(remark.on_hint(step))
+  session.count_hint(step)
 }
 
 pub fn can_lay_on(square: Square) -> Bool {

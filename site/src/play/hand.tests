@@ -1,7 +1,7 @@
 import random
 import test_tabs { BrowserTab, css, open_tab }
 import ../helpers {
-  commentary, dig, drawn_on, lay, reach_the_beginning, square, stored_game, tray_tile,
+  commentary, dig, drawn_on, lay, lay_any_tile, reach_the_beginning, square, stored_game, tray_tile,
 }
 
 with test_tabs
@@ -116,4 +116,15 @@ test "a hint is free exactly when it's the last one given, and no tile has chang
       :other_tab_twice => for _ in 0..2 { move_the_station(other) }
     }
   }
+}
+
+test "a hint that's shown again changes no save, and no order" {
+  tab = open_tab("/")
+  dig(tab)
+  ask_about(tab, "2")
+  lay_any_tile(open_tab("/?town=city-5"))
+  before = tab.stored(:local, "towns")
+  ask_about(tab, "2")
+  expect commentary(tab) == "The archives show a bog at C4 in 1880."
+  expect tab.stored(:local, "towns") == before
 }

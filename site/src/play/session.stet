@@ -6,6 +6,7 @@ import ../art/sheet { Sheet }
 import ../founding/atlas { Charter, found }
 import ../rules/era { Era }
 import ../rules/game { Game, Placement, placements }
+import ../rules/hint { Hint }
 import ../rules/square { Square }
 import ../rules/tile { Tile }
 import ../rules/trail
@@ -56,6 +57,15 @@ pub live can_redo = @steps.can_redo()
 var own_moves = List<Placement>()
 
 pub var last_remark: Remark? = none
+
+// This one can be asked for again at no cost.
+var last_hint: Hint? = none
+
+task forget_hint {
+  restart on @charter, @game.history
+
+  @last_hint = none
+}
 
 fn follow_other_tab() {
   if @saved.moves != @own_moves { @steps.clear() }
@@ -170,8 +180,12 @@ fn save(changed: SavedGame) -> Bool {
   false
 }
 
-pub fn count_hint(said: Remark) {
-  if save(SavedGame { ..@saved, hints: @saved.hints + 1 }) { @last_remark = said }
+// Even a hint that costs nothing is saved, since that's how a tab finds that it has missed a move.
+pub fn count_hint(step: Hint) {
+  cost = if @last_hint == step { 0 } else { 1 }
+  if not save(SavedGame { ..@saved, hints: @saved.hints + cost }) { return }
+  @last_hint = step
+  @last_remark = remark.on_hint(step)
 }
 
 pub fn start_again() {

@@ -30,13 +30,16 @@ pub fn Shelf.update(edit self, seen: SavedGame, changed: SavedGame) -> Bool {
 
   // Nobody saves over work that they haven't seen.
   claim result == (old @game_for(changed.charter) == seen)
-  claim if not result { identical(self, old self) }
+
+  // A game keeps its place in the order unless it changes.
+  claim if not result or changed == seen { identical(self, old self) }
 
   // It's what the town opens with next time, and only the oldest of 200 games makes way for it.
   claim if result { @game_for(changed.charter) == changed }
-  claim if result { @games == [changed] + others[..min(others.size, 199)] }
+  claim if result and changed != seen { @games == [changed] + others[..min(others.size, 199)] }
 
   if @game_for(changed.charter) != seen { return false }
+  if changed == seen { return true }
   @games.retain(game => game.charter != changed.charter)
   @games.insert(0, changed)
   @games.truncate(most_games)

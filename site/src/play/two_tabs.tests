@@ -4,7 +4,8 @@ import random
 import test_tabs { BrowserTab, css, open_tab }
 import ../founding/atlas { Charter, Scale, found }
 import ../helpers {
-  commentary, dig, drawn_on, era_shown, lay, reach_the_beginning, settle_1880, square, stored_game, tray_tile,
+  commentary, dig, drawn_on, era_shown, lay, reach_the_beginning, settle_1880, square, stored_game,
+  tray_tile,
 }
 import ../rules/era { Era }
 import ../rules/game { Game, Placement, placements }
