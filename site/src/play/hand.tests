@@ -1,8 +1,11 @@
+import json
 import random
 import test_tabs { BrowserTab, css, open_tab }
+import ../founding/atlas { Charter }
 import ../helpers {
   commentary, dig, drawn_on, lay, lay_any_tile, reach_the_beginning, square, stored_game, tray_tile,
 }
+import ./shelf { SavedGame, Shelf }
 
 with test_tabs
 
@@ -127,4 +130,24 @@ test "a hint that's shown again changes no save, and no order" {
   ask_about(tab, "2")
   expect commentary(tab) == "The archives show a bog at C4 in 1880."
   expect tab.stored(:local, "towns") == before
+}
+
+// Another tab lays the bog at C4 in Norchester, and this one doesn't hear of it.
+fn miss_the_bog(tab: BrowserTab, hints: Size) {
+  moves: List<Placement> = [Placement { era: :victorian, square: 26, tile: :bog }]
+  game = SavedGame { charter: Charter { scale: :village, number: 2 }, moves, hints }
+  tab.store(:local, "towns", json.encode(Shelf { games: [game] }), is_heard: false)
+}
+
+const caught_up = "Norchester was changed in another tab, so here it is as it stands now."
+
+test "a tab that has missed a move says so, and gives no hint" {
+  tab = open_tab("/?town=village-2")
+  dig(tab)
+  miss_the_bog(tab, 0)
+  ask_about(tab, "1")
+  expect commentary(tab) == caught_up
+  expect drawn_on(tab, "C4") == "bog" and stored_game(tab).hints == 0
+  expect tab.count(css(".square.selected")) == 0
+  expect tab.attribute("Station, 1 left", "aria-pressed") == "false"
 }
