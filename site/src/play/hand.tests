@@ -3,7 +3,8 @@ import random
 import test_tabs { BrowserTab, css, open_tab }
 import ../founding/atlas { Charter }
 import ../helpers {
-  commentary, dig, drawn_on, lay, lay_any_tile, reach_the_beginning, square, stored_game, tray_tile,
+  commentary, dig, drawn_on, era_shown, lay, lay_any_tile, reach_the_beginning, square, stored_game,
+  tray_tile,
 }
 import ./shelf { SavedGame, Shelf }
 
@@ -150,4 +151,27 @@ test "a tab that has missed a move says so, and gives no hint" {
   expect drawn_on(tab, "C4") == "bog" and stored_game(tab).hints == 0
   expect tab.count(css(".square.selected")) == 0
   expect tab.attribute("Station, 1 left", "aria-pressed") == "false"
+}
+
+// All the ways in which the page can point: the layer, the marked square and the tile in the hand.
+fn pointers(tab: BrowserTab) -> (Text, Text?, List<Text>) {
+  marked = css(".square.selected")
+  square_id = if tab.count(marked) == 0 { none } else { tab.attribute(marked, "id") }
+  (era_shown(tab), square_id, tab.texts(css(".tray-tile[aria-pressed=true] .label")))
+}
+
+test "a refused hint points at nothing, whether it's to lay or to lift, new or asked for again" {
+  tab = open_tab("/")
+  dig(tab)
+  if each(false, true) { move_the_station(tab) }
+  (number, asked_before) = (each("1", "2"), each(0, 1))
+  for _ in 0..asked_before { ask_about(tab, number) }
+  tab.press("escape")
+  tab.click(square("A1"))
+  before = pointers(tab)
+
+  miss_the_bog(tab, asked_before)
+  ask_about(tab, number)
+  expect commentary(tab) == caught_up and stored_game(tab).hints == asked_before
+  expect pointers(tab) == before
 }
