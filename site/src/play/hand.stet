@@ -58,10 +58,11 @@ pub fn dig_to(era: Era) {
 // Turns to the hint's era and square, and picks up its tile, but leaves the move to the player.
 pub fn take_hint(oddity: Oddity) {
   step = hint_for(session.game, oddity) else return
-  go_to(step.placement().era)
+  if not session.count_hint(step) { return }
+  playback.pause()
+  session.turn_to(step.placement().era)
   @selected = step.placement().square
-  if step is :lay(move) { @picked = move.tile }
-  session.count_hint(step)
+  @picked = if step is :lay(move) { move.tile } else { none }
 }
 
 pub fn can_lay_on(square: Square) -> Bool {

@@ -1,11 +1,12 @@
 import json
 import random
 import test_tabs { BrowserTab, css, open_tab }
-import ../founding/atlas { Charter }
+import ../founding/atlas { Charter, found }
 import ../helpers {
-  commentary, dig, drawn_on, era_shown, lay, lay_any_tile, reach_the_beginning, square, stored_game,
-  tray_tile,
+  commentary, dig, drawn_on, era_shown, lay, lay_any_tile, open_with, reach_the_beginning, square,
+  stored_game, tray_tile,
 }
+import ../rules/game { placements }
 import ./shelf { SavedGame, Shelf }
 
 with test_tabs
@@ -41,6 +42,17 @@ test "a hint points out a misplaced tile" {
   expect commentary(tab) == "The archives show no bog at C1 in 1880."
   tab.click("Lift the bog")
   expect drawn_on(tab, "C1") == "park"
+}
+
+test "a hint turns to the layer above, if that's where the town's own past was left" {
+  charter = Charter { scale: :city, number: 2 }
+  moves = placements(found(charter).town.past)
+    .filter(move => move.era == :victorian and move.tile != :field)
+  tab = open_with([SavedGame { charter, moves }])
+  expect era_shown(tab) == "1700"
+  ask_about(tab, "8")
+  expect commentary(tab) == "The archives show farmland at E5 in 1880."
+  expect pointers(tab) == ("1880", "square-E5", ["Farmland"])
 }
 
 test "a town can be finished on hints alone, which are counted" {

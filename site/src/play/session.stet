@@ -181,11 +181,13 @@ fn save(changed: SavedGame) -> Bool {
 }
 
 // Even a hint that costs nothing is saved, since that's how a tab finds that it has missed a move.
-pub fn count_hint(step: Hint) {
+// Then no hint is given, and this returns false.
+pub fn count_hint(step: Hint) -> Bool {
   cost = if @last_hint == step { 0 } else { 1 }
-  if not save(SavedGame { ..@saved, hints: @saved.hints + cost }) { return }
+  if not save(SavedGame { ..@saved, hints: @saved.hints + cost }) { return false }
   @last_hint = step
   @last_remark = remark.on_hint(step)
+  true
 }
 
 pub fn start_again() {
