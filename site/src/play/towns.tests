@@ -1,6 +1,7 @@
 import test_tabs { BrowserTab, css, open_blank_tab, open_tab, wait }
 import ../helpers {
-  commentary, dig, drawn_on, era_shown, lay, lay_any_tile, reach_the_beginning, settle_1880, square, tally,
+  commentary, dig, drawn_on, era_shown, lay, lay_any_tile, reach_the_beginning, settle_1880, square,
+  tally,
 }
 
 with test_tabs

@@ -95,9 +95,10 @@ pub fn Game.lay(edit self, move: Placement) {
 
 // Whether a sweep lays its tile on a square, or passes over it.
 pub fn Game.can_sweep(self, move: Placement) -> Bool {
-  claim result == (@refusal(move) is none and every era: Era {
-    if era.year <= move.era.year { @history[move.square].laid(era) is none }
-  })
+  claim result
+    == (@refusal(move) is none and every era: Era {
+      if era.year <= move.era.year { @history[move.square].laid(era) is none }
+    })
 
   column = @history[move.square]
   @refusal(move) is none
