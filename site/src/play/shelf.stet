@@ -24,6 +24,22 @@ pub fn Shelf.game_for(self, charter: Charter) -> SavedGame {
   @games.first_where(game => game.charter == charter) else SavedGame { charter }
 }
 
+// The towns that have a game, most recently changed first. A damaged shelf may name one twice.
+pub fn Shelf.charters(self) -> List<Charter> {
+  claim every charter: Charter {
+    result.has(charter) == @games.any(game => game.charter == charter)
+  }
+
+  claim every later in 0..result.size {
+    every earlier in 0..later { result[earlier] != result[later] }
+  }
+
+  var charters = List<Charter>()
+  for game in @games { charters.push_unique(game.charter) }
+
+  charters
+}
+
 // Returns false, and saves nothing, if the town's game is no longer the one that was `seen`.
 pub fn Shelf.update(edit self, seen: SavedGame, changed: SavedGame) -> Bool {
   spec others = (old @games).filter(game => game.charter != changed.charter)
