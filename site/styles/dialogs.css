@@ -9,6 +9,18 @@
 .scales button:hover { border-color: var(--rust) }
 .scales strong { font: 700 1.2rem var(--font-heading); color: #a93c16 }
 
+.saved-towns { padding-top: 12px; border-top: 1px solid #d8c7a2 }
+.saved-towns header { display: flex; flex-wrap: wrap; gap: 0 12px; align-items: baseline; justify-content: space-between }
+.saved-towns :is(h3, p) { margin: 0 }
+.saved-towns p { color: #75603f; font-size: .85rem }
+.saved-towns ul { max-height: 30dvh; overflow-y: auto; margin: 8px 0 0; padding: 0; border: 1px solid #d8c7a2; border-radius: 10px; background: #fffaee; list-style: none; scrollbar-width: thin }
+.saved-towns ul li + li { margin: 0; border-top: 1px solid #efe1c2 }
+.saved-towns a { display: flex; gap: 12px; align-items: center; justify-content: space-between; box-sizing: border-box; min-height: 44px; padding: 4px 14px; border-radius: 9px; color: inherit; line-height: 1.2; text-decoration: none; outline-offset: -2px }
+.saved-towns a:hover { background: #efe1c2 }
+.saved-towns strong { font: 700 1.05rem var(--font-heading); color: #a93c16 }
+.saved-towns .state { flex: none; color: #75603f; font-size: .85rem }
+.saved-towns .finished { color: #2f6135; font-weight: 700 }
+
 .paper-dialog .book { height: min(56dvh, 560px); max-height: none; border-radius: 8px; background: #fff }
 .book td { padding-block: 4px; white-space: normal }
 .book em { font-family: var(--font-heading); font-size: 1rem }

@@ -20,6 +20,7 @@ const first_town = Charter { scale: :village, number: 2 }
 live slot =
   storage.slot("towns", Shelf {}, from_text: read_shelf, on.outside_change: follow_other_tab())
 
+pub live own_shelf = @slot.value
 pub live has_unsaved_work = @slot.has_failed
 
 // This is read just once, so that a move in another tab doesn't change the town in this one.

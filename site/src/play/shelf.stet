@@ -10,7 +10,7 @@ pub data Shelf { games: List<SavedGame> = [] }
 pub Shelf is Json
 
 // A browser gives a site only so much room, so the oldest games are forgotten.
-const most_games = 200
+pub const most_games = 200
 
 pub fn Shelf.game_for(self, charter: Charter) -> SavedGame {
   // One town's moves are never played in another.

@@ -2,9 +2,10 @@
 import router
 import widgets/dialog
 import ../founding/atlas { Charter, Scale, most_towns }
+import ./listing { Listing, listings }
 import ./paper { PaperDialog }
 import ./session
-import ./shelf { slug }
+import ./shelf { most_games, slug }
 
 var is_open = false
 pub live has_dialog = @is_open or ask_to_start_again.running
@@ -44,14 +45,17 @@ pub view TownDialog() {
         }
       </div>
       <ThisTown/>
+      <SavedTowns/>
     </PaperDialog>
   }
 }
 
+fn designation(charter: Charter) -> Text {
+  "{charter.scale.label.lower_ascii()} no. {charter.number}"
+}
+
 view ThisTown() {
-  <h3>
-    "{session.atlas.name}, {session.charter.scale.label.lower_ascii()} no. {session.charter.number}"
-  </h3>
+  <h3>"{session.atlas.name}, {designation(session.charter)}"</h3>
   <p>
     if session.has_unsaved_work {
       "This browser couldn't save your latest tiles. "
@@ -64,4 +68,29 @@ view ThisTown() {
   <button disabled={session.saved.moves.is_empty()} on.click={ask_to_start_again()}>
     "Start this town again"
   </button>
+}
+
+// This comes last in the dialog, so that however long it is, the other controls come first.
+view SavedTowns() {
+  live lines = listings(session.own_shelf)
+
+  if @lines.is_empty() { return }
+  <section class="saved-towns" aria-label="Your towns">
+    <header>
+      <h3>"Your towns"</h3>
+      <p>"Only the last {most_games} games are kept."</p>
+    </header>
+    <ul>
+      for line in @lines { <li><SavedTown line={line}/></li> }
+    </ul>
+  </section>
+}
+
+view SavedTown(line: Listing) {
+  <a href="?town={slug(line.charter)}" on.click={@is_open = false}>
+    <span><strong>{line.name}</strong>", {designation(line.charter)} "</span>
+    <span class="state" class.finished={line.is_finished()}>
+      if line.is_finished() { "Finished" } else { "{line.explained} of {line.oddities} explained" }
+    </span>
+  </a>
 }

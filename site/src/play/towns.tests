@@ -38,7 +38,6 @@ test "Back returns to the first town, even after another has been played and rel
   expect tally(tab) == "1 of 6 explained"
 }
 
-// Nothing lists the saved games, so the address is the only way back to one.
 test "however a town was reached, its address leads back to it after another has been played" {
   set_time_limit(2m)
   lay_any_tile(open_tab(each("/", "/?town=town-77")))

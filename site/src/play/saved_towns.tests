@@ -1,0 +1,130 @@
+// The list of saved games in Towns.
+import test_tabs { BrowserTab, css, open_tab }
+import ../helpers { dig, drawn_on, era_shown, lay, settle_1880, square, tally }
+
+with test_tabs
+
+fn lines(tab: BrowserTab) -> List<Text> { tab.texts(css(".saved-towns a")) }
+
+// Opens Towns just to read its list.
+fn listed(tab: BrowserTab) -> List<Text> {
+  tab.click("Towns")
+  shown = lines(tab)
+  tab.click("Close")
+  shown
+}
+
+fn line_of(slug: Str) -> Text { css(".saved-towns a[href='?town={slug}']") }
+
+fn choose(tab: BrowserTab, slug: Str) {
+  tab.click("Towns")
+  tab.click(line_of(slug))
+}
+
+const ashchester = "Ashchester, market town no. 1 1 of 9 explained"
+const norchester = "Norchester, village no. 2 1 of 6 explained"
+
+// Plays in Norchester and then in Ashchester, and leaves a city open with nothing laid.
+fn play_two_towns() -> BrowserTab {
+  tab = open_tab("/?town=village-2")
+  settle_1880(tab)
+  tab.visit("/?town=town-1")
+  dig(tab)
+  lay(tab, "Gasworks", ["E3"])
+  tab.visit("/?town=city-4242")
+  tab
+}
+
+test "there's no list until a tile is laid, and then it has the open town" {
+  tab = open_tab("/")
+  dig(tab)
+  for target in [css("#case-1 > button"), "Ask for a hint", "Towns"] { tab.click(target) }
+  expect tab.count(css(".saved-towns")) == 0
+  tab.click("Close")
+  tab.click(square("D5"))
+  expect listed(tab) == [norchester]
+  tab.click("Towns")
+  expect tab.is_visible("Only the last 200 games are kept.")
+}
+
+test "the latest game is first, and choosing one opens it and changes no save" {
+  tab = play_two_towns()
+  saved = tab.stored(:local, "towns")
+  expect listed(tab) == [ashchester, norchester]
+  choose(tab, "village-2")
+  expect tab.count(css("dialog")) == 0 and tab.address().ends_with("?town=village-2")
+  expect era_shown(tab) == "1700" and tally(tab) == "1 of 6 explained"
+  expect listed(tab) == [ashchester, norchester] and tab.stored(:local, "towns") == saved
+  tab.back()
+  expect tally(tab) == "0 of 11 explained"
+}
+
+test "a finished town says so, leaves the list when it's started again, and is back after Undo" {
+  tab = play_two_towns()
+  choose(tab, "village-2")
+  lay(tab, "River", helpers.river_course)
+  lay(tab, "Pond", ["C4"])
+  for (date, label, at) in [
+    ("1300", "Ferry", "F2"), ("AD 900", "Ruin", "C3"), ("AD 200", "Heath", "B2"),
+    ("AD 200", "Fort", "C3"), ("1500 BC", "Stone circle", "B2"),
+  ] {
+    tab.click(date)
+    lay(tab, label, [at])
+  }
+
+  finished = "Norchester, village no. 2 Finished"
+  expect listed(tab) == [finished, ashchester]
+  for label in ["Towns", "Start this town again", "Lift them all"] { tab.click(label) }
+  expect listed(tab) == [ashchester]
+  tab.click("Undo")
+  expect listed(tab) == [finished, ashchester]
+}
+
+test "choosing the open town closes the dialog, and costs no Undo" {
+  tab = open_tab("/")
+  settle_1880(tab)
+  choose(tab, "village-2")
+  expect tab.count(css("dialog")) == 0 and tab.address().ends_with("?town=village-2")
+  tab.click("Undo")
+  expect drawn_on(tab, "D5") == "field"
+}
+
+test "an open list follows another tab's moves" {
+  tab = play_two_towns()
+  tab.click("Towns")
+  other = open_tab("/?town=village-2")
+  lay(other, "Pond", ["C4"])
+  expect lines(tab) == ["Norchester, village no. 2 2 of 6 explained", ashchester]
+  other.visit("/?town=town-1")
+  other.click("1880")
+  other.press_in(square("E3"), "delete")
+  expect lines(tab) == ["Norchester, village no. 2 2 of 6 explained"]
+}
+
+test "a damaged game is listed as it opens" {
+  (good, bad, expected) = each(
+    (`"bog"`, `"swamp"`, "1 of 6 explained"),
+    (`"bog"`, `"castle"`, "1 of 6 explained"),
+    (`"station"`, `"gasworks"`, "0 of 6 explained"),
+    (`"square":35`, `"square":48`, "0 of 6 explained"),
+  )
+  tab = play_two_towns()
+  saved = tab.stored(:local, "towns") else ""
+  expect saved.contains(good)
+  damaged = saved.replace(good, bad)
+  tab.store(:local, "towns", damaged)
+  expect listed(tab) == [ashchester, "Norchester, village no. 2 {expected}"]
+  choose(tab, "village-2")
+  expect tally(tab) == expected and tab.stored(:local, "towns") == damaged
+}
+
+test "tiles that the browser wouldn't save are listed, as they're still in play" {
+  tab = open_tab("/")
+  tab.set_storage_full(true)
+  settle_1880(tab)
+  tab.click("Towns")
+  tab.click("City")
+  expect listed(tab) == [norchester]
+  choose(tab, "village-2")
+  expect tally(tab) == "1 of 6 explained"
+}
