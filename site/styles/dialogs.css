@@ -13,7 +13,7 @@
 .saved-towns header { display: flex; flex-wrap: wrap; gap: 0 12px; align-items: baseline; justify-content: space-between }
 .saved-towns :is(h3, p) { margin: 0 }
 .saved-towns p { color: #75603f; font-size: .85rem }
-.saved-towns ul { max-height: 30dvh; overflow-y: auto; margin: 8px 0 0; padding: 0; border: 1px solid #d8c7a2; border-radius: 10px; background: #fffaee; list-style: none; scrollbar-width: thin }
+.saved-towns ul { max-height: max(30dvh, 160px); overflow-y: auto; margin: 8px 0 0; padding: 0; border: 1px solid #d8c7a2; border-radius: 10px; background: #fffaee; list-style: none; scrollbar-width: thin }
 .saved-towns ul li + li { margin: 0; border-top: 1px solid #efe1c2 }
 .saved-towns a { display: flex; gap: 12px; align-items: center; justify-content: space-between; box-sizing: border-box; min-height: 44px; padding: 4px 14px; border-radius: 9px; color: inherit; line-height: 1.2; text-decoration: none; outline-offset: -2px }
 .saved-towns a:hover { background: #efe1c2 }

@@ -25,6 +25,8 @@
   .tray { flex-wrap: wrap; gap: 6px 10px; justify-content: center; padding: 6px 10px 10px }
   .tray-tiles, .tray-note { flex-basis: 100% }
   .tray-tiles { justify-content: center }
+  .scales { gap: 6px }
+  .scales button { gap: 0; padding: 6px 12px }
 
   /* The map is drawn at half size here, so what has to be read is drawn larger. */
   .street-name { font-size: 14px }

@@ -1,6 +1,10 @@
 // The list of saved games in Towns.
-import test_tabs { BrowserTab, css, open_tab }
-import ../helpers { dig, drawn_on, era_shown, lay, settle_1880, square, tally }
+import json
+import test_tabs { BrowserTab, css, open_blank_tab, open_tab }
+import ../founding/atlas { Charter, found }
+import ../helpers { dig, drawn_on, era_shown, lay, open_with, settle_1880, square, tally }
+import ../rules/game { placements }
+import ./shelf { SavedGame, Shelf }
 
 with test_tabs
 
@@ -127,4 +131,53 @@ test "tiles that the browser wouldn't save are listed, as they're still in play"
   expect listed(tab) == [norchester]
   choose(tab, "village-2")
   expect tally(tab) == "1 of 6 explained"
+}
+
+// Cities 1 to 200, each with the first few tiles of its own past.
+fn full_shelf() -> List<SavedGame> {
+  List.filled_by(200, at => {
+    charter = Charter { scale: :city, number: at + 1 }
+    SavedGame { charter, moves: placements(found(charter).town.past)[..3].list() }
+  })
+}
+
+test "the keys reach the dialog's other controls first, and then any of 200 games" {
+  set_time_limit(2m)
+  tab = open_with(full_shelf())
+  tab.press_in("Towns", "enter")
+  expect lines(tab).size == 200
+  for target in ["Village", "Market town", "City", "This link", "Start this town again"] {
+    tab.press("tab")
+    expect tab.is_focused(target)
+  }
+
+  for (key, number) in [
+    ("tab", 1), ("up", 1), ("down", 2), ("tab", 3), ("end", 200), ("down", 200), ("home", 1),
+    ("end", 200), ("up", 199),
+  ] {
+    tab.press(key)
+    expect tab.is_focused(line_of("city-{number}"))
+  }
+
+  tab.press("enter")
+  expect tab.address().ends_with("?town=city-199") and tab.count(css("dialog")) == 0
+}
+
+test "on a phone, 200 games leave the other controls on the screen, and the last can be tapped" {
+  set_time_limit(2m)
+  tab = open_blank_tab()
+  tab.add_touch_screen()
+  tab.resize(360, 760)
+  tab.store(:local, "towns", json.encode(Shelf { games: full_shelf() }))
+  tab.visit("/")
+  tab.tap("Towns")
+  for target in ["Close", "Village", "City", "Start this town again", line_of("city-1")] {
+    box = tab.bounding_box(target)
+    expect box.y >= 0.0 and box.y + box.height <= 760.0
+  }
+
+  expect not tab.overflows_horizontally(css("dialog"))
+  expect not tab.overflows_horizontally(css(".saved-towns ul"))
+  tab.tap(line_of("city-200"))
+  expect tab.address().ends_with("?town=city-200") and tab.count(css("dialog")) == 0
 }

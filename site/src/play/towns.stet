@@ -1,6 +1,7 @@
 // The dialog for choosing another town, and for sharing this one or starting it again.
 import router
 import widgets/dialog
+import widgets/list_keys
 import ../founding/atlas { Charter, Scale, most_towns }
 import ./listing { Listing, listings }
 import ./paper { PaperDialog }
@@ -74,6 +75,14 @@ view ThisTown() {
 view SavedTowns() {
   live lines = listings(session.own_shelf)
 
+  fn move_focus(event: KeyEvent, from: Charter) {
+    move = list_keys.move_for(event.key, :column) else return
+    event.prevent_default()
+    current = @lines.find_where(line => line.charter == from)
+    next = list_keys.item_after(move, current, @lines.size, :stop, _ => true) else return
+    Window.focus("saved-{slug(@lines[next].charter)}")
+  }
+
   if @lines.is_empty() { return }
   <section class="saved-towns" aria-label="Your towns">
     <header>
@@ -81,13 +90,15 @@ view SavedTowns() {
       <p>"Only the last {most_games} games are kept."</p>
     </header>
     <ul>
-      for line in @lines { <li><SavedTown line={line}/></li> }
+      for line in @lines { 
+        <li on.keydown={move_focus(event, line.charter)}><SavedTown line={line}/></li>
+      }
     </ul>
   </section>
 }
 
 view SavedTown(line: Listing) {
-  <a href="?town={slug(line.charter)}" on.click={@is_open = false}>
+  <a id="saved-{slug(line.charter)}" href="?town={slug(line.charter)}" on.click={@is_open = false}>
     <span><strong>{line.name}</strong>", {designation(line.charter)} "</span>
     <span class="state" class.finished={line.is_finished()}>
       if line.is_finished() { "Finished" } else { "{line.explained} of {line.oddities} explained" }
