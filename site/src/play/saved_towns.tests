@@ -105,6 +105,23 @@ test "an open list follows another tab's moves" {
   expect lines(tab) == ["Norchester, village no. 2 2 of 6 explained"]
 }
 
+test "a tab that has missed another's moves lists them, and opens its games as they stand" {
+  tab = open_tab("/?town=village-2")
+  dig(tab)
+  lay(tab, "Bog", ["C1"])
+  games = [Charter { scale: :town, number: 1 }, Charter { scale: :village, number: 2 }].map(
+    charter => SavedGame { charter, moves: placements(found(charter).town.past)[..2].list() }
+  )
+  saved = json.encode(Shelf { games })
+  tab.store(:local, "towns", saved, is_heard: false)
+  expect listed(tab) == [ashchester, norchester]
+
+  (slug, expected) = each(("town-1", "1 of 9 explained"), ("village-2", "1 of 6 explained"))
+  choose(tab, slug)
+  expect tally(tab) == expected and tab.is_disabled("Undo")
+  expect tab.stored(:local, "towns") == saved
+}
+
 test "a damaged game is listed as it opens" {
   (good, bad, expected) = each(
     (`"bog"`, `"swamp"`, "1 of 6 explained"),
@@ -120,6 +137,14 @@ test "a damaged game is listed as it opens" {
   expect listed(tab) == [ashchester, "Norchester, village no. 2 {expected}"]
   choose(tab, "village-2")
   expect tally(tab) == expected and tab.stored(:local, "towns") == damaged
+}
+
+test "a save of which nothing can be read has no list, and looking leaves it as it is" {
+  tab = open_blank_tab()
+  tab.store(:local, "towns", `{"games":7}`)
+  tab.visit("/")
+  expect listed(tab) == []
+  expect tab.stored_keys(:local) == ["towns"] and tab.stored(:local, "towns") == `{"games":7}`
 }
 
 test "tiles that the browser wouldn't save are listed, as they're still in play" {

@@ -12,13 +12,13 @@ import ../rules/tile { Tile }
 import ../rules/trail
 import ./playback
 import ./remark { Remark }
-import ./shelf { SavedGame, Shelf, read_shelf, read_slug, slug }
+import ./shelf { SavedGame, Shelf, read_shelf, read_slug, shelf_key, slug }
 
 // The first town that anyone sees has the pond and the ferry, and a tile to lay in every era.
 const first_town = Charter { scale: :village, number: 2 }
 
 live slot =
-  storage.slot("towns", Shelf {}, from_text: read_shelf, on.outside_change: follow_other_tab())
+  storage.slot(shelf_key, Shelf {}, from_text: read_shelf, on.outside_change: follow_other_tab())
 
 pub live own_shelf = @slot.value
 pub live has_unsaved_work = @slot.has_failed
@@ -72,6 +72,9 @@ fn follow_other_tab() {
   if @saved.moves != @own_moves { @steps.clear() }
   @chosen_era = @era
 }
+
+// Takes in any saves that this tab has missed.
+pub fn catch_up() { @slot.read_again() }
 
 task open_town {
   restart on @charter

@@ -9,6 +9,8 @@ pub data SavedGame { charter: Charter, moves: List<Placement> = [], hints: Size 
 pub data Shelf { games: List<SavedGame> = [] }
 pub Shelf is Json
 
+pub const shelf_key = "towns"
+
 // A browser gives a site only so much room, so the oldest games are forgotten.
 pub const most_games = 200
 

@@ -1,12 +1,13 @@
-// The dialog for choosing another town, and for sharing this one or starting it again.
+// The dialog for founding a town or going back to one, and for sharing or restarting this one.
 import router
+import storage
 import widgets/dialog
 import widgets/list_keys
 import ../founding/atlas { Charter, Scale, most_towns }
 import ./listing { Listing, listings }
 import ./paper { PaperDialog }
 import ./session
-import ./shelf { most_games, slug }
+import ./shelf { Shelf, most_games, read_shelf, shelf_key, slug }
 
 var is_open = false
 pub live has_dialog = @is_open or ask_to_start_again.running
@@ -73,7 +74,9 @@ view ThisTown() {
 
 // This comes last in the dialog, so that however long it is, the other controls come first.
 view SavedTowns() {
-  live lines = listings(session.own_shelf)
+  // The games are read afresh, since this tab may have missed another's saves.
+  live stored = storage.slot(shelf_key, Shelf {}, from_text: read_shelf)
+  live lines = listings(if session.has_unsaved_work { session.own_shelf } else { @stored.value })
 
   fn move_focus(event: KeyEvent, from: Charter) {
     move = list_keys.move_for(event.key, :column) else return
@@ -89,8 +92,8 @@ view SavedTowns() {
       <h3>"Your towns"</h3>
       <p>"Only the last {most_games} games are kept."</p>
     </header>
-    <ul>
-      for line in @lines { 
+    <ul tabindex="-1">
+      for line in @lines {
         <li on.keydown={move_focus(event, line.charter)}><SavedTown line={line}/></li>
       }
     </ul>
@@ -98,7 +101,12 @@ view SavedTowns() {
 }
 
 view SavedTown(line: Listing) {
-  <a id="saved-{slug(line.charter)}" href="?town={slug(line.charter)}" on.click={@is_open = false}>
+  fn choose() {
+    @is_open = false
+    session.catch_up()
+  }
+
+  <a id="saved-{slug(line.charter)}" href="?town={slug(line.charter)}" on.click={choose()}>
     <span><strong>{line.name}</strong>", {designation(line.charter)} "</span>
     <span class="state" class.finished={line.is_finished()}>
       if line.is_finished() { "Finished" } else { "{line.explained} of {line.oddities} explained" }
