@@ -72,11 +72,23 @@ view ThisTown() {
   </button>
 }
 
+const first_games = 12
+
 // This comes last in the dialog, so that however long it is, the other controls come first.
 view SavedTowns() {
   // The games are read afresh, since this tab may have missed another's saves.
   live stored = storage.slot(shelf_key, Shelf {}, from_text: read_shelf)
-  live lines = listings(if session.has_unsaved_work { session.own_shelf } else { @stored.value })
+  live games = if session.has_unsaved_work { session.own_shelf.games } else { @stored.value.games }
+
+  // Each line has to found its town, so the dialog is painted with the first few before the rest.
+  var is_painted = false
+  live wanted = if @is_painted { @games.size } else { min(@games.size, first_games) }
+  live lines = listings(Shelf { games: @games[..@wanted] })
+
+  task wait_for_paint {
+    for _ in 0..2 { _ = await Window.next_frame() }
+    @is_painted = true
+  }
 
   fn move_focus(event: KeyEvent, from: Charter) {
     move = list_keys.move_for(event.key, :column) else return
