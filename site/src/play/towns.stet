@@ -72,6 +72,7 @@ view ThisTown() {
   </button>
 }
 
+// These more than fill the list's box.
 const first_games = 12
 
 // This comes last in the dialog, so that however long it is, the other controls come first.
