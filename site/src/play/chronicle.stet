@@ -30,6 +30,9 @@ pub fn entries(atlas: Atlas, history: History, era: Era) -> List<Entry> {
     is_cause = site.story.era() == era
     text = if is_cause {
       atlas.tell(site.story.answer)
+    } else if site.story.cause == :river and era == :beginning {
+      // The river is the only cause that's older than its evidence.
+      atlas.tell("A river already wound through the land where TOWN would stand.")
     } else {
       aftermath(site, history, era) else continue
     }

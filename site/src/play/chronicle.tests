@@ -27,3 +27,19 @@ test "the history that's told is the player's, where that differs from the town'
   history[other] = history[other].with_tile(:victorian, :hollow).with_tile(:beginning, :stones)
   expect told(history, :roman).has("6 The stone circle was dragged away, leaving a hollow.")
 }
+
+test "the river is told of from the beginning" {
+  expect told(norchester.town.past, :beginning) == [
+    "6 Nine stones were set in a circle. People would say that they had been dancers.",
+    "3 A river already wound through the land where Norchester would stand.",
+  ]
+}
+
+test "every town's first chapter has its river, and so does its map" (charter: Charter) {
+  atlas = found(charter)
+  river =
+    entries(atlas, atlas.town.past, :beginning).first_where(entry => entry.text.contains("river"))
+  oddity = atlas.town.oddities[(river?.number else 0) - 1]
+  expect oddity.cause == :river
+  expect oddity.place.all(square => atlas.town.past[square].at(:beginning) == :river)
+}

@@ -34,12 +34,12 @@ test "undo stops a history that's playing, and redo plays it again" {
   tab.set_frame_rate(4)
   reach_the_beginning(tab)
   lay(tab, "Stone circle", ["B2"])
-  wait(5s)
+  wait(6.5s)
   tab.click("Undo")
   wait(30s)
   expect era_shown(tab) == "1500 BC" and tab.is_enabled("Stone circle, 1 left")
   tab.click("Redo")
-  wait(4s)
+  wait(5.5s)
   expect era_shown(tab) == "AD 200"
 }
 

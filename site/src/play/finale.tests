@@ -54,7 +54,7 @@ test "a history that isn't the town's own wins too, and is still won after a rel
 
 test "the history can be paused, resumed and played again" {
   tab = finished_town()
-  wait(4s)
+  wait(5.5s)
   tab.click("Pause")
   wait(60s)
   expect era_shown(tab) == "AD 200"
@@ -89,7 +89,7 @@ test "a finished history can be looked at, but not picked apart" {
 
 test "the map and the commentary follow the chronicle" {
   tab = finished_town()
-  wait(4s)
+  wait(5.5s)
   expect commentary(tab)
     == "The legions built a fort. The Saxons would call it a ceaster, and so came Norchester."
   expect tab.texts(css(".pin")) == ["5", "6"] and tab.texts(css(".pin.standing-explained")) == ["5"]
