@@ -27,6 +27,14 @@ pub fn commentary(tab: BrowserTab) -> Text { tab.texts(css(".commentary p")).joi
 
 pub fn tally(tab: BrowserTab) -> Text { tab.texts(css(".tally")).join("") }
 
+// Opens Trays just to read one of them.
+pub fn read_tray(tab: BrowserTab, date: Str) -> List<Text> {
+  tab.click("Trays")
+  kinds = tab.texts(css("[aria-label='Tray for {date}'] li"))
+  tab.click("Close")
+  kinds
+}
+
 // Opens the page in a browser that has saved these games, at the first of them.
 pub fn open_with(games: List<SavedGame>) -> BrowserTab {
   tab = open_blank_tab()

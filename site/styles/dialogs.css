@@ -28,6 +28,12 @@
 .tile-name .swatch { flex: none; width: 38px; height: 38px }
 .tile-name small { display: block; color: #75603f }
 
+.trays section { display: grid; grid-template-columns: 76px minmax(0, 1fr); gap: 6px; align-items: start; padding-block: 8px; border-top: 1px solid #d8c7a2 }
+.trays h3 { margin: 0; color: #a93c16 }
+.trays ul { display: grid; grid-template-columns: repeat(auto-fill, minmax(124px, 1fr)); gap: 6px 0; margin: 0; padding: 0; font-size: .85rem; list-style: none }
+.paper-dialog .trays li { gap: 6px; margin: 0 }
+.trays .swatch { width: 30px; height: 30px }
+
 .example { display: grid; grid-template-columns: repeat(4, 1fr); gap: 22px; max-width: 440px; width: 100%; margin-inline: auto }
 .example figure { position: relative; margin: 0; text-align: center }
 .example figure + figure::before { content: "←"; position: absolute; top: 26%; left: -22px; width: 22px; color: #75603f }

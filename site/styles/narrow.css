@@ -35,7 +35,8 @@
   .book em { font-size: .85rem }
   .book table { min-width: 0 !important }
   .book :is(td, th) { padding-inline: 4px }
-  .tile-name :is(.swatch, small) { display: none }
+  .book .tile-name :is(.swatch, small) { display: none }
+  .trays section { grid-template-columns: minmax(0, 1fr) }
 }
 
 @media (prefers-reduced-motion: reduce) {

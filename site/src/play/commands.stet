@@ -7,8 +7,9 @@ import ./guide { Guide }
 import ./hand
 import ./session
 import ./towns
+import ./trays { Trays }
 
-type Order = undo | redo | dig | climb | put_down | open_book | open_guide
+type Order = undo | redo | dig | climb | put_down | open_trays | open_book | open_guide
 
 pub const commands: List<Command<Order>> = [
   Command { id: :dig, label: "Go down a layer", keys: "d" },
@@ -16,13 +17,16 @@ pub const commands: List<Command<Order>> = [
   Command { id: :put_down, label: "Put the tile down", keys: "escape" },
   Command { id: :undo, label: "Undo", keys: "mod+z" },
   Command { id: :redo, label: "Redo", keys: "mod+shift+z" },
+  Command { id: :open_trays, label: "Read every era's tray", keys: "t" },
   Command { id: :open_book, label: "Open the book of changes", keys: "c" },
   Command { id: :open_guide, label: "How to play", keys: "?" },
 ]
 
 var listener = shortcuts.Listener()
+var are_trays_open = false
 var is_book_open = false
 var is_guide_open = false
+live has_dialog = @are_trays_open or @is_book_open or @is_guide_open or towns.has_dialog
 
 pub fn press(event: KeyEvent) {
   if @listener.press(event, commands) is some(order) { obey(order) }
@@ -30,7 +34,7 @@ pub fn press(event: KeyEvent) {
 
 // A tooltip keeps Escape from `press`, and one shows over any square that a tile is aimed at.
 task put_down_on_escape {
-  run while hand.held is not none and not (@is_book_open or @is_guide_open or towns.has_dialog)
+  run while hand.held is not none and not @has_dialog
 
   loop {
     await Window.wait_for_key("Escape")
@@ -48,6 +52,7 @@ fn obey(order: Order) {
     :dig => hand.go_to(session.era.older() else return)
     :climb => hand.go_to(session.era.newer() else return)
     :put_down => hand.put_down()
+    :open_trays => @are_trays_open = true
     :open_book => @is_book_open = true
     :open_guide => @is_guide_open = true
   }
@@ -61,6 +66,9 @@ pub view Toolbar() {
     <IconButton label="Redo" disabled={not session.can_redo} on.click={obey(:redo)}>
       <Icon name={icons.redo_2}/>
     </IconButton>
+    <button class="ghost" aria-label="Trays" on.click={obey(:open_trays)}>
+      <Icon name={icons.layers}/><span class="wide-only">"Trays"</span>
+    </button>
     <button class="ghost" aria-label="Changes" on.click={obey(:open_book)}>
       <Icon name={icons.book_open}/><span class="wide-only">"Changes"</span>
     </button>
@@ -71,6 +79,7 @@ pub view Toolbar() {
       <Icon name={icons.circle_question_mark}/>
     </IconButton>
   </div>
+  if @are_trays_open { <Trays on.close={@are_trays_open = false}/> }
   if @is_book_open { <Book on.close={@is_book_open = false}/> }
   if @is_guide_open { <Guide on.close={@is_guide_open = false}/> }
 }

@@ -124,7 +124,7 @@ test "in a dialog, Escape closes that, and leaves the tile in the hand" {
   dig(tab)
   lay(tab, "Station", ["D5"])
   tab.click("Bog, 1 left")
-  for path in ["Changes", "How to play", "Towns", "Towns/Start this town again"] {
+  for path in ["Trays", "Changes", "How to play", "Towns", "Towns/Start this town again"] {
     for label in path.split('/') { tab.click(label) }
     expect tab.count(css("dialog")) == 1
     tab.press("escape")
