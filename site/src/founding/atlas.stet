@@ -4,6 +4,7 @@ import ../rules/era { Era }
 import ../rules/game { Game }
 import ../rules/town { Town }
 import ../rules/trail { past_eras, progress }
+import ./false_tiles
 import ./growth
 import ./plan { Plan, Site }
 import ./story { Story }
@@ -19,7 +20,7 @@ pub const most_towns = 999_999
 pub type TownNumber = Int where 1 <= it <= most_towns
 
 // All that it takes to found a town again, which is what a link or a saved game holds.
-pub data Charter { scale: Scale, number: TownNumber }
+pub data Charter { scale: Scale, number: TownNumber, is_hard: Bool = false }
 
 // A puzzle with all that's needed to draw it.
 pub type Atlas {
@@ -58,7 +59,15 @@ fn propose(charter: Charter, edit rng: Rng) -> Atlas? {
   past = try growth.grow(plan, charter.scale.trail_length, edit rng)
   town = try Town.from_history(past, plan.sites.map(site => site.oddity()))
   ending = try stories.first_where(story => story.mark == :town_name)
-  Atlas { charter, name: "{try rng.choice(name_starts)}{ending.name}", town, plan }
+  name = "{try rng.choice(name_starts)}{ending.name}"
+
+  // The false tiles are drawn last, so that both of a town's games are the same in all else.
+  Atlas {
+    charter,
+    name,
+    town: if charter.is_hard { false_tiles.harden(town, edit rng) } else { town },
+    plan,
+  }
 }
 
 const name_starts: List<Text> = [

@@ -41,6 +41,16 @@ test "so are the rare towns that took a second try" {
   expect fingerprint(:city, [2175]) == 1038111015
 }
 
+test "a hard game has the false tiles that it was published with" {
+  fingerprints = Scale.all.map(scale => {
+    towns = spread.map(number => found(Charter { scale, number, is_hard: true }).town)
+    added = towns.flat_map(town => town.false_tiles.map(it => "{it.era.name} {it.tile.name}"))
+    fnv.hash_32(added.join("\n"))
+  })
+
+  expect fingerprints == [879679728, 971375981, 528047007]
+}
+
 // A saved game may use a change that no town's own past does.
 test "each tile can still be laid just where it could" {
   var pairs = ""

@@ -83,14 +83,20 @@ fn salvage(written: json.RawJson) -> SavedGame? {
   }
 }
 
-// How a town is written in an address, as in "city-42".
-pub fn slug(charter: Charter) -> Text { "{charter.scale.name}-{charter.number}" }
+// How a town is written in an address, as in "city-42" or "city-42-hard".
+pub fn slug(charter: Charter) -> Text {
+  town = "{charter.scale.name}-{charter.number}"
+  if charter.is_hard { "{town}-hard" } else { town }
+}
 
 pub fn read_slug(text: Str) -> Charter? {
-  (scale, digits) = text.cut('-')
+  (scale, rest) = text.cut('-')
+  (digits, kind) = (try rest).cut('-')
+  if kind is some(word) and word != "hard" { return none }
   Charter {
     scale: try Scale.from_name(scale),
-    number: try TownNumber.of(try (try digits).to_int()),
+    number: try TownNumber.of(try digits.to_int()),
+    is_hard: kind is not none,
   }
 }
 

@@ -8,6 +8,16 @@ test "a damaged address names no town" {
   }
 }
 
+test "only -hard after a town's number names its hard game" {
+  expect read_slug("village-2-hard") == Charter { scale: :village, number: 2, is_hard: true }
+  expect read_slug("village-2") == Charter { scale: :village, number: 2, is_hard: false }
+  for text in [
+    "city-3-", "city-3-easy", "city-hard", "city-3-hard-hard", "city-3hard", "city-0-hard",
+  ] {
+    expect read_slug(text) is none
+  }
+}
+
 fn city(number: TownNumber, hints: Size) -> SavedGame {
   SavedGame { charter: Charter { scale: :city, number }, hints }
 }

@@ -34,3 +34,12 @@ test "a key opens the trays, and they fit a phone" {
   expect tab.count(css(".trays section")) == 6
   expect not tab.overflows_horizontally(css("dialog"))
 }
+
+test "a hard game's trays have their false tiles in among the others" {
+  tab = open_tab("/?town=village-2-hard")
+  expect tab.has_text(css(".calendar"), "Norchester") and tab.count(css(".case")) == 6
+  expect read_tray(tab, "AD 200") == ["Heath 1 tile", "Mound 1 tile", "Fort 1 tile", "Villa 1 tile"]
+  expect read_tray(tab, "AD 900") == ["Woodland 1 tile", "Ruin 1 tile", "Minster 1 tile"]
+  expect read_tray(tab, "1880") == ["Meadow 1 tile", "Green 1 tile", "Bog 1 tile", "Station 1 tile"]
+  expect tab.is_disabled("AD 200")
+}

@@ -6,7 +6,7 @@ import ./era { Era }
 import ./oddity { History }
 import ./square { Square, square_count }
 import ./tile { Tile }
-import ./town { Town, count_laid, untouched }
+import ./town { FalseTile, Town, count_laid, untouched }
 
 pub data Placement { era: Era, square: Square, tile: Tile }
 pub Placement is Json
@@ -42,7 +42,7 @@ pub fn Game.at(self, era: Era, square: Square) -> Tile { @history[square].at(era
 pub fn Game.left(self, era: Era, tile: Tile) -> Int {
   claim result >= 0
   claim result + @history.count(column => column.laid(era) == tile)
-    == @town.past.count(column => column.laid(era) == tile)
+    == @town.past.count(column => column.laid(era) == tile) + Int(@town.false_tiles.has(FalseTile { era, tile }))
 
   @town.stock(era, tile) - count_laid(@history, era, tile)
 }

@@ -37,7 +37,7 @@ pub spec fn is_on_track(game: Game, oddity: Oddity, era: Era) -> Bool {
 }
 
 // The tiles in `era` beneath which the oddity's cause could still be reached.
-fn promising_tiles(town: Town, oddity: Oddity, era: Era) -> List<Tile> {
+pub fn promising_tiles(town: Town, oddity: Oddity, era: Era) -> List<Tile> {
   claim every tile: Tile { result.has(tile) == can_reach(town, oddity, era, tile) }
   decreases era_count - era.depth()
 
