@@ -1,9 +1,33 @@
 // The games that are kept in the browser, and the addresses of towns.
 import json { Json }
 import ../founding/atlas { Charter, Scale, TownNumber }
-import ../rules/game { Placement }
+import ../rules/digging { Passed, earned }
+import ../rules/game { Game, Placement }
+import ../rules/trail { progress }
 
-pub data SavedGame { charter: Charter, moves: List<Placement> = [], hints: Size = 0 }
+// Only a hard game has digs to pass or to fail.
+pub data SavedGame {
+  charter: Charter,
+  moves: List<Placement> = [],
+  hints: Size = 0,
+  passed: Passed = 0,
+  failed_digs: Size = 0,
+}
+
+// The save after a dig in the deepest open layer of `game`, which is what its moves replay to.
+pub fn SavedGame.after_dig(self, game: Game, is_repeat: Bool) -> SavedGame {
+  spec before = earned(game, @passed)
+  spec opens_next = progress(game) > before
+
+  // A dig either opens one layer or is counted, unless it's a repeat. It moves no tile.
+  claim result.passed == before + Int(opens_next)
+  claim result.failed_digs == @failed_digs + Int(not opens_next and not is_repeat)
+  claim result.charter == @charter and result.moves == @moves and result.hints == @hints
+
+  passed = earned(game, @passed)
+  if progress(game) > passed { return SavedGame { ..self, passed: passed + 1 } }
+  SavedGame { ..self, passed, failed_digs: @failed_digs + if is_repeat { 0 } else { 1 } }
+}
 
 // The game that was played most recently comes first.
 pub data Shelf { games: List<SavedGame> = [] }
@@ -66,7 +90,14 @@ pub fn Shelf.update(edit self, seen: SavedGame, changed: SavedGame) -> Bool {
 
 // A damaged shelf, whose parts are still to be read one by one.
 data LooseShelf is Json { games: List<json.RawJson> }
-data LooseGame is Json { charter: Charter, moves: List<json.RawJson>, hints: json.RawJson? }
+
+data LooseGame is Json {
+  charter: Charter,
+  moves: List<json.RawJson>,
+  hints: json.RawJson?,
+  passed: json.RawJson?,
+  failed_digs: json.RawJson?,
+}
 
 // A game or a move that can't be read is left out, so that it doesn't cost all the others.
 pub fn read_shelf(text: Str) -> Shelf? {
@@ -80,6 +111,8 @@ fn salvage(written: json.RawJson) -> SavedGame? {
     charter: game.charter,
     moves: game.moves.filter_map(move => json.try_decode<Placement>(move.text())),
     hints: json.try_decode<Size>(game.hints?.text() else "") else 0,
+    passed: json.try_decode<Passed>(game.passed?.text() else "") else 0,
+    failed_digs: json.try_decode<Size>(game.failed_digs?.text() else "") else 0,
   }
 }
 

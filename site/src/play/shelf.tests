@@ -1,3 +1,5 @@
+import ../rules/samples { bog_move, mound_move, small_town }
+
 test "a town's address leads back to it" (charter: Charter) {
   expect read_slug(slug(charter)) == charter
 }
@@ -30,4 +32,42 @@ test "the shelf keeps one game for each town, and forgets the oldest" {
   expect shelf.games.size == 200 and shelf.games[0].charter.number == 5
   hints = [1, 2, 5].map(number => shelf.game_for(Charter { scale: :city, number }).hints)
   expect hints == [0, 1, 2]
+}
+
+fn hard_city(number: TownNumber) -> SavedGame {
+  SavedGame { charter: Charter { scale: :city, number, is_hard: true } }
+}
+
+test "a town's two games are kept apart, and share the 200 places" {
+  var shelf = Shelf {}
+  for number in 1..=101 {
+    expect shelf.update(city(number, 0), city(number, 1))
+    expect shelf.update(hard_city(number), SavedGame { ..hard_city(number), failed_digs: 2 })
+  }
+
+  expect shelf.games.size == 200 and shelf.game_for(hard_city(1).charter) == hard_city(1)
+  expect shelf.game_for(city(2, 0).charter) == city(2, 1)
+  expect shelf.game_for(hard_city(2).charter).failed_digs == 2
+}
+
+test "a dig opens one layer, or counts unless it's a repeat" {
+  saved = SavedGame { ..hard_city(1), failed_digs: 4 }
+  (right, wrong) = (Game.replay(small_town(), [bog_move, mound_move]), Game(small_town()))
+  expect saved.after_dig(right, false) == SavedGame { ..saved, passed: 1 }
+  expect saved.after_dig(wrong, false) == SavedGame { ..saved, failed_digs: 5 }
+  expect saved.after_dig(wrong, true) == saved
+  expect SavedGame { ..saved, passed: 6 }.after_dig(wrong, true) == saved
+}
+
+test "damage to one part of a hard game costs it neither count, and opens nothing" {
+  saved = SavedGame { ..hard_city(1), moves: [bog_move], hints: 3, passed: 1, failed_digs: 2 }
+  (good, bad, expected) = each(
+    (`"bog"`, `"swamp"`, SavedGame { ..saved, moves: [] }),
+    (`"passed":1`, `"passed":7`, SavedGame { ..saved, passed: 0 }),
+    (`"passed":1`, `"passed":-1`, SavedGame { ..saved, passed: 0 }),
+    (`"passed":1`, `"passed":null`, SavedGame { ..saved, passed: 0 }),
+  )
+  text = json.encode(Shelf { games: [saved] })
+  expect text.contains(good)
+  expect read_shelf(text.replace(good, bad)) == Shelf { games: [expected] }
 }

@@ -1,0 +1,67 @@
+// How far a hard game is open. Its tiles are only judged by a dig, so its layers open and close by
+// a count of the eras that digs have passed.
+import ./era { Era }
+import ./game { Game }
+import ./oddity { Oddity }
+import ./trail { frontier, is_open, next_era, past_eras, progress }
+
+pub type Passed = Int where 0 <= it <= past_eras
+
+// The deepest open layer, or none once Finish has been passed.
+pub fn limit(passed: Passed) -> Era? {
+  claim (result is none) == (passed == past_eras)
+  claim if result is some(era) { era.depth() == passed + 1 }
+
+  Era.all.get(passed + 1)
+}
+
+// What a save says may have been damaged, so it only counts as far as the tiles bear it out.
+pub fn earned(game: Game, claimed: Passed) -> Passed {
+  claim result == if claimed <= progress(game) { claimed } else { progress(game) }
+
+  min(claimed, progress(game))
+}
+
+// No save opens a layer, or ends a game, that the ordinary rule wouldn't.
+pub proof fn only_earned_layers_open(game: Game, claimed: Passed, era: Era) {
+  spec deepest = limit(earned(game, claimed))
+
+  claim if is_open(era, deepest) { is_open(era, frontier(game)) }
+  claim if deepest is none { frontier(game) is none }
+}
+
+// Whether a dig has passed an oddity's era, which is when it's shown as explained.
+pub fn has_passed(passed: Passed, oddity: Oddity) -> Bool {
+  claim result == (limit(passed) is not some(era) or era.is_older_than(oddity.era))
+
+  oddity.era.depth() <= passed
+}
+
+pub proof fn what_is_shown_as_explained_is(game: Game, claimed: Passed) {
+  claim every oddity in game.town.oddities {
+    if has_passed(earned(game, claimed), oddity) { oddity.is_explained(game.history) }
+  }
+}
+
+// Changing a tile closes the layers beneath it.
+pub fn after_change(passed: Passed, era: Era) -> Passed {
+  require era != :today
+  claim result <= passed
+  claim if is_open(era, limit(passed)) { limit(result) == era }
+
+  min(passed, era.depth() - 1)
+}
+
+// The numbers of the oddities that a dig in this era would find wanting, as on their cards.
+pub fn wanting(game: Game, era: Era) -> List<Int> {
+  spec oddities = game.town.oddities
+
+  claim every number: Int {
+    result.has(number)
+      == (1 <= number <= oddities.size and next_era(game, oddities[number - 1]) == era)
+  }
+
+  List
+    .filled_by(game.town.oddities.size, at => at + 1)
+    .filter(number => next_era(game, game.town.oddities[number - 1]) == era)
+}
