@@ -52,6 +52,13 @@ pub fn era_shown(tab: BrowserTab) -> Text {
   tab.texts(css(".stratum[aria-current] .date")).join("")
 }
 
+pub fn eras_settled(tab: BrowserTab) -> Text? { tab.attribute(css(".depth"), "aria-valuenow") }
+
+pub fn open_layers(tab: BrowserTab) -> List<Text> { tab.texts(css(".stratum:enabled .date")) }
+
+// A hard game's failed digs and hints.
+pub fn counts(tab: BrowserTab) -> Text { tab.texts(css(".counts")).join("") }
+
 // What the map draws on a square, as opposed to what the square's button says.
 pub fn drawn_on(tab: BrowserTab, reference: Str) -> Text? {
   tab.attribute(css(".tile[data-square='{reference}']"), "data-tile")
@@ -83,4 +90,20 @@ pub fn reach_the_beginning(tab: BrowserTab) {
   lay(tab, "Heath", ["B2"])
   lay(tab, "Fort", ["C3"])
   dig(tab)
+}
+
+pub const hard_norchester = "/?town=village-2-hard"
+
+// Plays Norchester's hard game until 1300 opens, with one failed dig on the way.
+pub fn dig_to_1300(tab: BrowserTab) {
+  dig(tab)
+  lay(tab, "Station", ["D5"])
+  dig(tab)
+  lay(tab, "Bog", ["C4"])
+  settle_1700(tab)
+  dig(tab)
+}
+
+pub fn start_again(tab: BrowserTab) {
+  for label in ["Towns", "Start this town again", "Lift them all"] { tab.click(label) }
 }

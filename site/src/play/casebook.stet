@@ -43,6 +43,12 @@ pub view Casebook() {
       <h2>"Oddities"</h2>
       <p class="tally">"{@explained} of {@cases.size} explained"</p>
     </header>
+    if session.is_hard {
+      <p class="counts">
+        <strong>{session.saved.failed_digs.with_noun("failed dig", "failed digs")}</strong>
+        " · {session.saved.hints.with_noun("hint", "hints")}"
+      </p>
+    }
     for standing in Standing.all {
       group = @cases.filter(case => case.standing == standing)
       if group.is_empty() { continue }

@@ -11,16 +11,17 @@ import ./towns
 
 pub view Finale() {
   live tiles = placements(session.game.history).size
-  live hints = if session.saved.hints == 0 {
-    "no hints"
+  live hints = how_many(session.saved.hints, "hint")
+  live help = if session.is_hard {
+    ", {@hints} and {how_many(session.saved.failed_digs, "failed dig")}"
   } else {
-    session.saved.hints.with_noun("hint", "hints")
+    " and {@hints}"
   }
 
   <section class="tray finale" aria-label="Finished">
     <p class="tray-note">
       <strong>"{session.atlas.name} makes sense at last. "</strong>
-      "You explained its {session.atlas.town.oddities.size} oddities with {@tiles} tiles and {@hints}."
+      "You explained its {session.atlas.town.oddities.size} oddities with {@tiles} tiles{@help}."
     </p>
     <button on.click={if playback.is_playing { playback.pause() } else { playback.resume() }}>
       if playback.is_playing {
@@ -31,6 +32,10 @@ pub view Finale() {
     </button>
     <button class="primary" on.click={towns.open()}>"Another town"</button>
   </section>
+}
+
+fn how_many(count: Int, noun: Str) -> Text {
+  if count == 0 { "no {noun}s" } else { count.with_noun(noun, "{noun}s") }
 }
 
 // Marks the squares that the chronicle is telling of.

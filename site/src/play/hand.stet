@@ -50,9 +50,15 @@ pub fn go_to(era: Era) {
   session.show_era(era)
 }
 
-pub fn dig_to(era: Era) {
+// Whether Dig down would be judged here. Anywhere else, it only moves to a layer that's open.
+pub live is_dig_judged = session.is_hard and session.frontier == session.era
+
+pub fn dig_down() {
+  older = session.era.older()
+  if @is_dig_judged and not session.dig() { return }
   look_away()
-  go_to(era)
+  go_to(older else :beginning)
+  if session.is_complete { playback.start_over() }
 }
 
 // Turns to the hint's era and square, and picks up its tile, but leaves the move to the player.

@@ -1,6 +1,7 @@
 // What the page says about a move.
 import ../founding/atlas { Atlas }
 import ../rules/change
+import ../rules/era { Era }
 import ../rules/game { Game, Placement, Refusal, placements }
 import ../rules/hint { Hint }
 import ../rules/square { reference }
@@ -61,6 +62,18 @@ pub fn on_hint(step: Hint) -> Remark {
   }
 
   Remark { text, tone: :hint }
+}
+
+pub fn on_failed_dig(numbers: [Int], era: Era) -> Remark {
+  last = numbers.last() else panic("a dig failed with no oddity wanting")
+  others = numbers[..numbers.size - 1].map(number => "{number}").join(", ")
+  wanting = if others.is_empty() {
+    "Oddity {last} still needs"
+  } else {
+    "Oddities {others} and {last} still need"
+  }
+
+  Remark { text: "The dig failed. {wanting} a tile in {era.date}.", tone: :refused }
 }
 
 // Older tiles are out of sight, so the player is told if a move sends any back.

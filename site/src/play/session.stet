@@ -4,6 +4,7 @@ import storage
 import extra/undo
 import ../art/sheet { Sheet }
 import ../founding/atlas { Charter, found }
+import ../rules/digging { Passed }
 import ../rules/era { Era }
 import ../rules/game { Game, Placement, placements }
 import ../rules/hint { Hint }
@@ -35,7 +36,11 @@ pub live survey = Sheet(@atlas)
 pub live saved = @slot.value.game_for(@charter)
 pub live game = Game.replay(@atlas.town, @saved.moves)
 
-pub live frontier = trail.frontier(@game)
+// An ordinary game opens its layers as soon as its tiles allow, and a hard game waits for a dig.
+pub live is_hard = @charter.is_hard
+pub live passed: Passed = if @is_hard { digging.earned(@game, @saved.passed) } else { 0 }
+pub live progress = if @is_hard { @passed } else { trail.progress(@game) }
+pub live frontier = if @is_hard { digging.limit(@passed) } else { trail.frontier(@game) }
 pub live is_complete = @frontier is none
 pub live deepest = @frontier else :beginning
 
@@ -50,7 +55,12 @@ tested claim trail.frontier(@game) is not some(limit) or not @era.is_older_than(
 // No deeper choice is left waiting, to change the layer by itself when it opens.
 tested claim @chosen_era == @era
 
-var steps = undo.History<List<Placement>>.new()
+// What Undo brings back. The counts are left out, so that it can't lower them.
+data Position { moves: List<Placement> = [], passed: Passed = 0 }
+
+live position = Position { moves: @saved.moves, passed: @passed }
+
+var steps = undo.History<Position>.new()
 pub live can_undo = @steps.can_undo()
 pub live can_redo = @steps.can_redo()
 
@@ -59,13 +69,15 @@ var own_moves = List<Placement>()
 
 pub var last_remark: Remark? = none
 
-// This one can be asked for again at no cost.
+// These can be repeated at no cost.
 var last_hint: Hint? = none
+var last_failed_dig: Era? = none
 
-task forget_hint {
+task forget_repeats {
   restart on @charter, @game.history
 
   @last_hint = none
+  @last_failed_dig = none
 }
 
 fn follow_other_tab() {
@@ -117,7 +129,7 @@ pub fn lay(move: Placement) {
     return
   }
 
-  keep(after, remark.on_laying(@atlas, before, after, move))
+  keep(after, move.era, remark.on_laying(@atlas, before, after, move))
 }
 
 // The tile that the player could lift from a square. A finished history is left as it is.
@@ -130,42 +142,43 @@ pub fn lift(square: Square) {
   tile = liftable(square) else return
   var after = copy before
   after.lift(@era, square) catch _ { return }
-  keep(after, remark.on_lifting(before, after, Placement { era: @era, square, tile }))
+  keep(after, @era, remark.on_lifting(before, after, Placement { era: @era, square, tile }))
 }
 
-fn keep(after: Game, said: Remark) {
-  if take_step(placements(after.history)) { @last_remark = said }
+fn keep(after: Game, changed: Era, said: Remark) {
+  next = Position { moves: placements(after.history), passed: digging.after_change(@passed, changed) }
+  if take_step(next) { @last_remark = said }
 }
 
 // Changes the moves in a way that can be undone. The steps only change once a save is accepted.
-fn take_step(moves: List<Placement>) -> Bool {
-  earlier = @saved.moves
-  if not set_moves(moves) { return false }
+fn take_step(next: Position) -> Bool {
+  earlier = @position
+  if not set_position(next) { return false }
   @steps.record(earlier)
   true
 }
 
 pub fn undo_move() {
-  var moves = copy @saved.moves, stepped = copy @steps
-  if stepped.undo(edit moves) and go_back_to(moves) { @steps = stepped }
+  var next = copy @position, stepped = copy @steps
+  if stepped.undo(edit next) and go_back_to(next) { @steps = stepped }
 }
 
 pub fn redo_move() {
-  var moves = copy @saved.moves, stepped = copy @steps
-  if stepped.redo(edit moves) and go_back_to(moves) { @steps = stepped }
+  var next = copy @position, stepped = copy @steps
+  if stepped.redo(edit next) and go_back_to(next) { @steps = stepped }
 }
 
 // Shows the newest era that differs, so that nothing is undone out of sight.
-fn go_back_to(moves: List<Placement>) -> Bool {
-  changed = moves.filter(move => not @saved.moves.has(move))
-    + @saved.moves.filter(move => not moves.has(move))
+fn go_back_to(next: Position) -> Bool {
+  changed = next.moves.filter(move => not @saved.moves.has(move))
+    + @saved.moves.filter(move => not next.moves.has(move))
   @chosen_era = changed.min_by(move => move.era.depth())?.era else @era
-  set_moves(moves)
+  set_position(next)
 }
 
-fn set_moves(moves: List<Placement>) -> Bool {
-  if not save(SavedGame { ..@saved, moves }) { return false }
-  @own_moves = moves
+fn set_position(next: Position) -> Bool {
+  if not save(SavedGame { ..@saved, moves: next.moves, passed: next.passed }) { return false }
+  @own_moves = next.moves
   if @is_complete { playback.start_over() } else { playback.pause() }
   true
 }
@@ -194,8 +207,20 @@ pub fn count_hint(step: Hint) -> Bool {
   true
 }
 
+// Judges a hard game's deepest open layer, and returns whether it passed. The verdict is only given
+// once the dig has been saved, even if it's free, so a tab that has missed a change gets none.
+pub fn dig() -> Bool {
+  (layer, before) = (@deepest, @passed)
+  if not save(@saved.after_dig(@game, @last_failed_dig == layer)) { return false }
+  if @passed > before { return true }
+
+  @last_failed_dig = layer
+  @last_remark = remark.on_failed_dig(digging.wanting(@game, layer), layer)
+  false
+}
+
 pub fn start_again() {
-  if take_step([]) { show_era(:today) }
+  if take_step(Position {}) { show_era(:today) }
 }
 
 pub fn hush() { @last_remark = none }

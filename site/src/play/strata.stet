@@ -2,13 +2,11 @@
 import ../art/tile_art { ground, is_water }
 import ../rules/era { Era }
 import ../rules/square { x_of, y_of }
-import ../rules/trail { past_eras, progress }
+import ../rules/trail { past_eras }
 import ./hand
 import ./session
 
 pub view Strata() {
-  live settled = progress(session.game)
-
   <nav class="strata" aria-label="Layers">
     <div
       class="depth"
@@ -16,10 +14,10 @@ pub view Strata() {
       aria-label="The way back to the beginning"
       aria-valuemin="0"
       aria-valuemax={past_eras}
-      aria-valuenow={@settled}
-      aria-valuetext="{@settled} of {past_eras} eras settled"
+      aria-valuenow={session.progress}
+      aria-valuetext="{session.progress} of {past_eras} eras settled"
     >
-      <div style.flex-basis="{@settled * 100 / past_eras}%"></div>
+      <div style.flex-basis="{session.progress * 100 / past_eras}%"></div>
     </div>
     for era in Era.all { <Stratum era={era}/> }
   </nav>

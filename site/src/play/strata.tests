@@ -1,11 +1,10 @@
-import test_tabs { BrowserTab, css, open_tab, role, wait }
-import ../helpers { dig, drawn_on, lay, reach_the_beginning, settle_1700, settle_1880, square }
+import test_tabs { css, open_tab, role, wait }
+import ../helpers {
+  dig, drawn_on, eras_settled, lay, open_layers, reach_the_beginning, settle_1700, settle_1880,
+  square,
+}
 
 with test_tabs
-
-fn eras_settled(tab: BrowserTab) -> Text? { tab.attribute(css(".depth"), "aria-valuenow") }
-
-fn open_layers(tab: BrowserTab) -> List<Text> { tab.texts(css(".stratum:enabled .date")) }
 
 test "each era that's settled opens the next, and fills the progress bar" {
   tab = open_tab("/")

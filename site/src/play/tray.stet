@@ -25,16 +25,24 @@ pub view Tray() {
         for tile in @kinds { <TileButton tile={tile}/> }
       </div>
     }
-    if session.era.older() is some(older) {
-      <button
-        class="primary dig"
-        disabled={older.is_older_than(session.deepest)}
-        on.click={hand.dig_to(older)}
-      >
-        <Icon name={icons.shovel}/>"Dig down to {older.date}"
-      </button>
-    }
+    if session.era != :beginning or hand.is_dig_judged { <DigButton/> }
   </section>
+}
+
+view DigButton() {
+  // The second half of a double click would land in the next layer, and be counted against that.
+  fn press(event: PointerEvent) {
+    if not hand.is_dig_judged or event.click_count <= 1 { hand.dig_down() }
+  }
+
+  <button
+    class="primary dig"
+    disabled={session.era == session.deepest and not hand.is_dig_judged}
+    on.click={press(event)}
+  >
+    <Icon name={icons.shovel}/>
+    if session.era.older() is some(older) { "Dig down to {older.date}" } else { "Finish" }
+  </button>
 }
 
 view TileButton(tile: Tile) {
