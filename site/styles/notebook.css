@@ -30,7 +30,7 @@
 .chapter .cause .entry { font-weight: 700 }
 
 .standing-waiting { --pin: var(--rust) }
-.standing-deeper { --pin: #54443a }
+.standing-deeper, .standing-unjudged { --pin: #54443a }
 .standing-explained { --pin: var(--moss) }
 .disc { flex: none; width: 22px; border-radius: 50%; background: var(--pin); color: #fff; font: 700 .78rem/22px var(--font-sans); text-align: center }
 

@@ -1,25 +1,34 @@
 // The list of oddities, and their pins on the map.
 import ../founding/plan { Site }
+import ../rules/digging
+import ../rules/oddity { Oddity }
 import ../rules/square { reference }
 import ../rules/trail { can_carry_on, next_era }
 import ./hand
 import ./session
 
-// How an oddity stands in the era that's showing.
-type Standing = waiting | deeper | explained
+// How an oddity stands in the era that's showing. In a hard game, it's unjudged until a dig has
+// passed its era.
+type Standing = waiting | deeper | unjudged | explained
 
 data Case { key number: Int, site: Site, standing: Standing }
 
 live cases = List.filled_by(session.atlas.plan.sites.size, at => {
   site = session.atlas.plan.sites[at]
-  standing: Standing = match next_era(session.game, site.oddity()) {
+  Case { number: at + 1, site, standing: standing_of(site.oddity()) }
+})
+
+fn standing_of(oddity: Oddity) -> Standing {
+  if session.is_hard {
+    return if digging.has_passed(session.passed, oddity) { :explained } else { :unjudged }
+  }
+
+  match next_era(session.game, oddity) {
     none => :explained
     some(era) if era == session.era => :waiting
     some(_) => :deeper
   }
-
-  Case { number: at + 1, site, standing }
-})
+}
 
 var chosen: Int? = none
 var pointed_at: Int? = none
@@ -65,8 +74,8 @@ pub view Casebook() {
 fn heading(standing: Standing) -> Text {
   match standing {
     :waiting => "Needs a tile in {session.era.date}"
-    :deeper if session.era == :today => "Still a mystery"
-    :deeper => "The trail leads deeper"
+    :deeper if session.era != :today => "The trail leads deeper"
+    :deeper | :unjudged => "Still a mystery"
     :explained => "Explained"
   }
 }
@@ -88,7 +97,7 @@ view Card(case: Case) {
     </button>
     if case.standing == :explained {
       <p class="answer">{session.atlas.tell(@story.answer)}</p>
-    } else if @is_chosen or case.standing == :waiting {
+    } else if @is_chosen or case.standing is :waiting | :unjudged {
       <p class="evidence">{@story.evidence}</p>
     }
     if case.standing == :waiting and lead(case.site) is some(text) { <p class="lead">{text}</p> }

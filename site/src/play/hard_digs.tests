@@ -68,6 +68,7 @@ test "only Finish plays the history, and the finale adds the failed digs" {
   lay(tab, "Stone circle", ["B2"])
   wait(10s)
   expect era_shown(tab) == "1500 BC" and eras_settled(tab) == "5" and tab.count(css(".finale")) == 0
+  expect tally(tab) == "5 of 6 explained"
 
   tab.click("Finish")
   expect eras_settled(tab) == "6" and tab.is_visible("Pause")
@@ -105,15 +106,16 @@ test "moving among open layers is free, and closes none" {
 test "a change closes the layers beneath, rightly or wrongly, and Undo and Redo go back and forth" {
   tab = open_tab(hard_norchester)
   dig_to_1300(tab)
+  expect tally(tab) == "3 of 6 explained"
   tab.click("1880")
   tab.press_in(square("D5"), "delete")
-  expect open_layers(tab) == ["Today", "1880"]
+  expect open_layers(tab) == ["Today", "1880"] and tally(tab) == "0 of 6 explained"
   lay(tab, "Station", ["D5"])
   expect open_layers(tab) == ["Today", "1880"]
 
   for _ in 0..2 { tab.click("Undo") }
   expect drawn_on(tab, "D5") == "station" and open_layers(tab) == to_1300
-  expect counts(tab) == "1 failed dig · 0 hints"
+  expect tally(tab) == "3 of 6 explained" and counts(tab) == "1 failed dig · 0 hints"
   for _ in 0..2 { tab.click("Redo") }
   expect drawn_on(tab, "D5") == "station" and open_layers(tab) == ["Today", "1880"]
 }

@@ -24,13 +24,18 @@ pub fn on_refusal(game: Game, move: Placement, refusal: Refusal) -> Remark {
   Remark { text, tone: :refused }
 }
 
-// Tells of any oddity that the move explained, and otherwise of the change that it implies.
+// Tells of any oddity that the move explained, and otherwise of the change that it implies. A hard
+// game only ever tells of the change.
 pub fn on_laying(atlas: Atlas, before: Game, after: Game, move: Placement) -> Remark {
-  claim (result.tone == :found) == any oddity in atlas.town.oddities {
-    oddity.is_explained(after.history) and not oddity.is_explained(before.history)
-  }
+  claim (result.tone == :found)
+    == (not atlas.charter.is_hard and any oddity in atlas.town.oddities {
+      oddity.is_explained(after.history) and not oddity.is_explained(before.history)
+    })
 
+  claim if atlas.charter.is_hard { result == on_change(before, after, move) }
   claim result.text.ends_with(knock_on(before, after, move))
+
+  if atlas.charter.is_hard { return on_change(before, after, move) }
 
   warning = knock_on(before, after, move)
   for site in atlas.plan.sites {
@@ -40,9 +45,13 @@ pub fn on_laying(atlas: Atlas, before: Game, after: Game, move: Placement) -> Re
     }
   }
 
+  on_change(before, after, move)
+}
+
+fn on_change(before: Game, after: Game, move: Placement) -> Remark {
   above = after.at(move.era.newer() else :today, move.square)
   told = change.sentence(move.tile, above) else "The {move.tile.noun()} stayed the same."
-  Remark { text: told + warning }
+  Remark { text: told + knock_on(before, after, move) }
 }
 
 pub fn on_lifting(before: Game, after: Game, move: Placement) -> Remark {
