@@ -23,6 +23,11 @@ pub fn lay_any_tile(tab: BrowserTab) {
   tab.click(css(".square:nth-child(1 of .fits)"))
 }
 
+pub fn ask_about(tab: BrowserTab, number: Str) {
+  if tab.count(css("#case-{number}.chosen")) == 0 { tab.click(css("#case-{number} > button")) }
+  tab.click("Ask for a hint")
+}
+
 pub fn commentary(tab: BrowserTab) -> Text { tab.texts(css(".commentary p")).join("") }
 
 pub fn tally(tab: BrowserTab) -> Text { tab.texts(css(".tally")).join("") }

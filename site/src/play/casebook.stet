@@ -104,8 +104,8 @@ view Card(case: Case) {
     if @is_chosen {
       <footer>
         <span class="place">{whereabouts(case.site)}</span>
-        if case.standing == :waiting {
-          <button class="small" on.click={hand.take_hint(case.site.oddity())}>
+        if case.standing is :waiting | :unjudged {
+          <button class="small" on.click={hand.take_hint(case.number)}>
             "Ask for a hint"
           </button>
         }

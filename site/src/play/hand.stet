@@ -1,8 +1,7 @@
 // What the player is holding and looking at.
+import ../rules/digging
 import ../rules/era { Era }
 import ../rules/game { Placement }
-import ../rules/hint { hint_for }
-import ../rules/oddity { Oddity }
 import ../rules/square { Square }
 import ../rules/tile { Tile }
 import ./playback
@@ -62,9 +61,10 @@ pub fn dig_down() {
 }
 
 // Turns to the hint's era and square, and picks up its tile, but leaves the move to the player.
-pub fn take_hint(oddity: Oddity) {
-  step = hint_for(session.game, oddity) else return
-  if not session.count_hint(step) { return }
+pub fn take_hint(number: Int) {
+  reply = digging.reply(session.game, number, session.deepest)
+  if not session.count_hint(reply) { return }
+  :step(step) = reply else return
   playback.pause()
   session.turn_to(step.placement().era)
   @selected = step.placement().square

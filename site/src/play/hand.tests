@@ -3,18 +3,13 @@ import random
 import test_tabs { BrowserTab, css, open_tab }
 import ../founding/atlas { Charter, found }
 import ../helpers {
-  commentary, dig, drawn_on, era_shown, lay, lay_any_tile, open_with, reach_the_beginning, square,
-  stored_game, tray_tile,
+  ask_about, commentary, dig, drawn_on, era_shown, lay, lay_any_tile, open_with,
+  reach_the_beginning, square, stored_game, tray_tile,
 }
 import ../rules/game { placements }
 import ./shelf { SavedGame, Shelf }
 
 with test_tabs
-
-fn ask_about(tab: BrowserTab, number: Str) {
-  if tab.count(css("#case-{number}.chosen")) == 0 { tab.click(css("#case-{number} > button")) }
-  tab.click("Ask for a hint")
-}
 
 test "an oddity with an older cause asks what was left of it" {
   tab = open_tab("/")

@@ -1,9 +1,9 @@
 // What the page says about a move.
 import ../founding/atlas { Atlas }
 import ../rules/change
+import ../rules/digging { Reply }
 import ../rules/era { Era }
 import ../rules/game { Game, Placement, Refusal, placements }
-import ../rules/hint { Hint }
 import ../rules/square { reference }
 
 pub type Tone = plain | found | hint | refused
@@ -63,11 +63,11 @@ pub fn on_lifting(before: Game, after: Game, move: Placement) -> Remark {
   }
 }
 
-pub fn on_hint(step: Hint) -> Remark {
-  Placement { era, square, tile } = step.placement()
-  text = match step {
-    :lay(_) => "The archives show {tile.phrase()} at {reference(square)} in {era.date}."
-    :lift(_) => "The archives show no {tile.noun()} at {reference(square)} in {era.date}."
+pub fn on_hint(reply: Reply) -> Remark {
+  text = match reply {
+    :step(:lay(Placement { era, square, tile })) => "The archives show {tile.phrase()} at {reference(square)} in {era.date}."
+    :step(:lift(Placement { era, square, tile })) => "The archives show no {tile.noun()} at {reference(square)} in {era.date}."
+    :holds(number, era) => "Trail {number} holds in {era.date}."
   }
 
   Remark { text, tone: :hint }

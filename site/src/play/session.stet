@@ -4,10 +4,9 @@ import storage
 import extra/undo
 import ../art/sheet { Sheet }
 import ../founding/atlas { Charter, found }
-import ../rules/digging { Passed }
+import ../rules/digging { Passed, Reply }
 import ../rules/era { Era }
 import ../rules/game { Game, Placement, placements }
-import ../rules/hint { Hint }
 import ../rules/square { Square }
 import ../rules/tile { Tile }
 import ../rules/trail
@@ -70,7 +69,7 @@ var own_moves = List<Placement>()
 pub var last_remark: Remark? = none
 
 // These can be repeated at no cost.
-var last_hint: Hint? = none
+var last_hint: Reply? = none
 var last_failed_dig: Era? = none
 
 task forget_repeats {
@@ -199,11 +198,11 @@ fn save(changed: SavedGame) -> Bool {
 
 // Even a hint that costs nothing is saved, since that's how a tab finds that it has missed a move.
 // Then no hint is given, and this returns false.
-pub fn count_hint(step: Hint) -> Bool {
-  cost = if @last_hint == step { 0 } else { 1 }
+pub fn count_hint(reply: Reply) -> Bool {
+  cost = if @last_hint == reply { 0 } else { 1 }
   if not save(SavedGame { ..@saved, hints: @saved.hints + cost }) { return false }
-  @last_hint = step
-  @last_remark = remark.on_hint(step)
+  @last_hint = reply
+  @last_remark = remark.on_hint(reply)
   true
 }
 

@@ -2,8 +2,9 @@
 // a count of the eras that digs have passed.
 import ./era { Era }
 import ./game { Game }
+import ./hint { Hint, hint_for }
 import ./oddity { Oddity }
-import ./trail { frontier, is_open, next_era, past_eras, progress }
+import ./trail { frontier, is_on_track, is_open, next_era, past_eras, progress }
 
 pub type Passed = Int where 0 <= it <= past_eras
 
@@ -64,4 +65,30 @@ pub fn wanting(game: Game, era: Era) -> List<Int> {
   List
     .filled_by(game.town.oddities.size, at => at + 1)
     .filter(number => next_era(game, game.town.oddities[number - 1]) == era)
+}
+
+// What asking for a hint brings. `number` is the oddity's number on its card.
+pub type Reply = step(Hint) | holds(number: Int, era: Era)
+
+// An oddity only gets a step if it needs a tile in an open layer.
+pub fn reply(game: Game, number: Int, deepest: Era) -> Reply {
+  require 1 <= number <= game.town.oddities.size
+
+  spec asked = game.town.oddities[number - 1]
+  claim (result is :step(_)) == (next_era(game, asked) is some(era) and is_open(era, deepest))
+  claim match result {
+    // A step is the usual hint, and gives away nothing of a closed layer.
+    :step(hint) => hint_for(game, asked) == hint and is_open(hint.placement().era, deepest)
+    // A trail that's said to hold does.
+    :holds(trail, era) => trail == number
+      and era == deepest
+      and (asked.is_explained(game.history) or is_on_track(game, asked, deepest))
+  }
+
+  oddity = game.town.oddities[number - 1]
+  if next_era(game, oddity) is some(era) and not era.is_older_than(deepest) {
+    return :step(hint_for(game, oddity) else panic("an unexplained oddity has no hint"))
+  }
+
+  :holds(number, deepest)
 }

@@ -30,3 +30,10 @@ test "a dig names each oddity that needs a tile in its era, and no other" {
   expect wanting(after([bog_move, mound_move]), :victorian) == []
   expect wanting(after([bog_move, mound_move, castle_move]), :stuart) == [1]
 }
+
+test "a hint is a step in an open layer, and otherwise says that the trail holds" {
+  expect reply(after([]), 2, :victorian) == :step(:lay(mound_move))
+  expect reply(after([mound_move]), 2, :stuart) == :holds(2, :stuart)
+  expect reply(after([mound_move]), 2, :medieval) == :step(:lay(castle_move))
+  expect reply(after([bog_move, pond_move]), 1, :stuart) == :holds(1, :stuart)
+}
