@@ -32,6 +32,14 @@ pub fn commentary(tab: BrowserTab) -> Text { tab.texts(css(".commentary p")).joi
 
 pub fn tally(tab: BrowserTab) -> Text { tab.texts(css(".tally")).join("") }
 
+// Opens Towns just to read its list.
+pub fn listed(tab: BrowserTab) -> List<Text> {
+  tab.click("Towns")
+  shown = tab.texts(css(".saved-towns a"))
+  tab.click("Close")
+  shown
+}
+
 // Opens Trays just to read one of them.
 pub fn read_tray(tab: BrowserTab, date: Str) -> List<Text> {
   tab.click("Trays")

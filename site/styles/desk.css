@@ -21,6 +21,7 @@ h1, h2, h3 { font-family: var(--font-heading) }
 .desk > header { grid-area: head; display: grid; grid-template-columns: subgrid; align-items: center }
 .desk > header h1 { margin: 0; font-size: 1.05rem; font-style: italic; font-weight: 400; line-height: 1.1; color: #d9c5a0 }
 .calendar { margin: 0; font-size: 2rem; font-weight: 400; line-height: 1.2; text-align: center; white-space: nowrap }
+.hard-mark { padding: 2px 8px; border-radius: 10px; background: var(--rust); color: #fff; font: 700 .8rem var(--font-sans); vertical-align: middle }
 .year { display: inline-block; min-width: 3.2em; margin-left: .2em; color: var(--gold); text-align: left; font-variant-numeric: lining-nums tabular-nums }
 
 .desk > main { grid-area: main; display: grid; grid-template: minmax(0, 1fr) auto auto / minmax(0, 1fr); gap: 6px }

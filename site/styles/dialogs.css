@@ -9,6 +9,11 @@
 .scales button:hover { border-color: var(--rust) }
 .scales strong { font: 700 1.2rem var(--font-heading); color: #a93c16 }
 
+.hard-scales, .this-town { display: flex; flex-wrap: wrap; gap: 6px 10px }
+.hard-scales p { flex-basis: 100%; margin: 0 }
+.hard-scales strong { color: #a93c16 }
+.hard-scales button, .this-town > * { flex: 1 1 auto }
+
 .saved-towns { padding-top: 12px; border-top: 1px solid #d8c7a2 }
 .saved-towns header { display: flex; flex-wrap: wrap; gap: 0 12px; align-items: baseline; justify-content: space-between }
 .saved-towns :is(h3, p) { margin: 0 }

@@ -27,6 +27,8 @@
   .tray-tiles { justify-content: center }
   .scales { gap: 6px }
   .scales button { gap: 0; padding: 6px 12px }
+  .hard-scales, .this-town { gap: 6px }
+  .hard-scales button, .this-town > * { flex-basis: 0; height: auto; padding: 4px 6px; line-height: 1.15; text-align: center; white-space: normal }
 
   /* The map is drawn at half size here, so what has to be read is drawn larger. */
   .street-name { font-size: 14px }

@@ -5,7 +5,7 @@
 .notebook h3 { margin: 14px 8px 4px; padding-bottom: 3px; border-bottom: 1px solid #d8c7a2; color: #75603f; font: 700 .72rem var(--font-sans); letter-spacing: .07em; text-transform: uppercase }
 .notebook ul { margin: 0; padding: 0; list-style: none }
 .tally { margin: 0; color: #75603f; font-size: .85rem }
-.counts { margin: 0 8px; color: #75603f; font-size: .85rem; text-align: right }
+.counts { position: sticky; top: -14px; z-index: 1; margin: 0; padding: 2px 8px; background: var(--cream); color: #75603f; font-size: .85rem; text-align: right }
 .counts strong { color: #a93c16 }
 .cases-waiting h3 { color: #a93c16 }
 .cases-explained h3 { color: var(--moss) }

@@ -41,6 +41,7 @@ expect [1880, 999, 0, -1500].map(year_text) == ["1880", "AD 999", "1 BC", "1500 
 
 pub view Calendar() {
   <h2 class="calendar">
+    if session.is_hard { <span class="hard-mark">"hard"</span>" " }
     "{session.atlas.name} "
     <span class="year">
       if @passing_year is some(number) { {year_text(number)} } else { {session.era.date} }

@@ -1,35 +1,62 @@
 // The saved games as Towns lists them.
 import ../founding/atlas { Atlas, Charter, found }
+import ../rules/digging { Passed, earned, has_passed, limit }
 import ../rules/era { Era }
 import ../rules/game { Game, placements }
-import ../rules/trail
+import ../rules/trail { past_eras }
 import ./shelf { Shelf }
 
-pub data Listing { key charter: Charter, name: Text, explained: Int, oddities: Int }
-
-pub fn Listing.is_finished(self) -> Bool { @explained == @oddities }
+pub data Listing {
+  key charter: Charter,
+  name: Text,
+  explained: Int,
+  oddities: Int,
+  is_finished: Bool,
+}
 
 // Each game is found and replayed as it is when it's opened, since its save may be damaged.
 pub fn listings(shelf: Shelf) -> List<Listing> {
   shelf.charters().filter_map(charter => {
     atlas = found(charter)
-    listing(atlas, Game.replay(atlas.town, shelf.game_for(charter).moves))
+    saved = shelf.game_for(charter)
+    listing(atlas, Game.replay(atlas.town, saved.moves), saved.passed)
   })
 }
 
-fn listing(atlas: Atlas, game: Game) -> Listing? {
+fn listing(atlas: Atlas, game: Game, claimed: Passed) -> Listing? {
   claim (result is none) == every column in game.history {
     every era: Era { column.laid(era) is none }
   }
 
   // A line says "Finished" exactly when the page would show the finale.
-  claim if result is some(line) { line.is_finished() == (trail.frontier(game) is none) }
+  spec deepest = if atlas.charter.is_hard {
+    limit(earned(game, claimed))
+  } else {
+    trail.frontier(game)
+  }
+
+  claim if result is some(line) { line.is_finished == (deepest is none) }
+
+  // A hard game's line tells no more than its digs have.
+  claim if atlas.charter.is_hard and result is some(line) {
+    line.explained == game.town.oddities.count(oddity => has_passed(earned(game, claimed), oddity))
+  }
 
   if placements(game.history).is_empty() { return none }
+  oddities = game.town.oddities
+  (explained, is_finished) = if atlas.charter.is_hard {
+    passed = earned(game, claimed)
+    (oddities.count(oddity => has_passed(passed, oddity)), passed == past_eras)
+  } else {
+    count = oddities.count(oddity => oddity.is_explained(game.history))
+    (count, count == oddities.size)
+  }
+
   Listing {
     charter: atlas.charter,
     name: atlas.name,
-    explained: game.town.oddities.count(oddity => oddity.is_explained(game.history)),
-    oddities: game.town.oddities.size,
+    explained,
+    oddities: oddities.size,
+    is_finished,
   }
 }

@@ -19,7 +19,7 @@ test "the games are listed in the shelf's order" {
 
   expect lines(games) == ["Ashchester 1/9", "Norchester 6/6"]
   expect lines(games.reversed()) == ["Norchester 6/6", "Ashchester 1/9"]
-  expect listings(Shelf { games }).map(line => line.is_finished()) == [false, true]
+  expect listings(Shelf { games }).map(line => line.is_finished) == [false, true]
 }
 
 test "a game is listed if it has a tile laid, even one that explains nothing" {
@@ -40,4 +40,16 @@ test "a town that was saved twice is listed by its first game alone" {
   finished = SavedGame { charter: norchester, moves: placements(found(norchester).town.past) }
   expect lines([played, between, finished]) == ["Norchester 1/6", "Ashchester 1/9"]
   expect lines([SavedGame { charter: norchester }, played]) == []
+}
+
+test "a hard game's line goes by its digs, as far as its tiles bear them out" {
+  hard = SavedGame {
+    charter: Charter { ..norchester, is_hard: true },
+    moves: placements(found(norchester).town.past),
+  }
+
+  shown = [0, 2, 5, 6].flat_map(passed => listings(Shelf { games: [SavedGame { ..hard, passed }] }))
+  expect shown.map(line => (line.explained, line.is_finished))
+    == [(0, false), (3, false), (5, false), (6, true)]
+  expect lines([SavedGame { ..hard, moves: [station], passed: 6 }]) == ["Norchester 0/6"]
 }

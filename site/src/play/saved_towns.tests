@@ -2,21 +2,13 @@
 import json
 import test_tabs { BrowserTab, css, open_blank_tab, open_tab }
 import ../founding/atlas { Charter, found }
-import ../helpers { dig, drawn_on, era_shown, lay, open_with, settle_1880, square, tally }
+import ../helpers { dig, drawn_on, era_shown, lay, listed, open_with, settle_1880, square, tally }
 import ../rules/game { placements }
 import ./shelf { SavedGame, Shelf }
 
 with test_tabs
 
 fn lines(tab: BrowserTab) -> List<Text> { tab.texts(css(".saved-towns a")) }
-
-// Opens Towns just to read its list.
-fn listed(tab: BrowserTab) -> List<Text> {
-  tab.click("Towns")
-  shown = lines(tab)
-  tab.click("Close")
-  shown
-}
 
 fn line_of(slug: Str) -> Text { css(".saved-towns a[href='?town={slug}']") }
 
@@ -171,7 +163,10 @@ test "the keys reach the dialog's other controls first, and then any of 200 game
   tab = open_with(full_shelf())
   tab.press_in("Towns", "enter")
   expect lines(tab).size == 200
-  for target in ["Village", "Market town", "City", "This link", "Start this town again"] {
+  for target in [
+    "Village", "Market town", "City", "Hard village", "Hard market town", "Hard city", "This link",
+    "Start this town again", "Open its hard game",
+  ] {
     tab.press("tab")
     expect tab.is_focused(target)
   }
@@ -196,7 +191,15 @@ test "on a phone, 200 games leave the other controls on the screen, and the last
   tab.store(:local, "towns", json.encode(Shelf { games: full_shelf() }))
   tab.visit("/")
   tab.tap("Towns")
-  for target in ["Close", "Village", "City", "Start this town again", line_of("city-1")] {
+  for target in [
+    "Close",
+    "Village",
+    "City",
+    "Hard city",
+    "Start this town again",
+    "Open its hard game",
+    line_of("city-1"),
+  ] {
     box = tab.bounding_box(target)
     expect box.y >= 0.0 and box.y + box.height <= 760.0
   }

@@ -14,9 +14,15 @@ pub live has_dialog = @is_open or ask_to_start_again.running
 
 pub fn open() { @is_open = true }
 
-fn found_town(scale: Scale) {
+fn found_town(scale: Scale, is_hard: Bool) {
   @is_open = false
-  router.push("?town={slug(Charter { scale, number: 1 + Random.below(most_towns) })}")
+  router.push("?town={slug(Charter { scale, number: 1 + Random.below(most_towns), is_hard })}")
+}
+
+// A link to a game opens it as it stands, even in a tab that has missed its saves.
+fn follow_link() {
+  @is_open = false
+  session.catch_up()
 }
 
 action ask_to_start_again() {
@@ -40,10 +46,19 @@ pub view TownDialog() {
     <PaperDialog title="Found another town" on.close={@is_open = false}>
       <div class="scales">
         for scale in Scale.all {
-          <button class="plain" aria-label={scale.label} on.click={found_town(scale)}>
+          <button class="plain" aria-label={scale.label} on.click={found_town(scale, false)}>
             <strong>{scale.label}</strong>
             <span>{blurb(scale)}</span>
           </button>
+        }
+      </div>
+      <div class="hard-scales">
+        <p class="wide-only">
+          <strong>"Or a hard game, "</strong>
+          "with false tiles, where only a dig says if you're right."
+        </p>
+        for scale in Scale.all {
+          <button on.click={found_town(scale, true)}>"Hard {scale.label.lower_ascii()}"</button>
         }
       </div>
       <ThisTown/>
@@ -53,10 +68,13 @@ pub view TownDialog() {
 }
 
 fn designation(charter: Charter) -> Text {
-  "{charter.scale.label.lower_ascii()} no. {charter.number}"
+  town = "{charter.scale.label.lower_ascii()} no. {charter.number}"
+  if charter.is_hard { "{town}, hard" } else { town }
 }
 
 view ThisTown() {
+  live other = Charter { ..session.charter, is_hard: not session.is_hard }
+
   <h3>"{session.atlas.name}, {designation(session.charter)}"</h3>
   <p>
     if session.has_unsaved_work {
@@ -67,9 +85,14 @@ view ThisTown() {
     <a href="?town={slug(session.charter)}">"This link"</a>
     " brings you back here, and gives a friend the same town to explain."
   </p>
-  <button disabled={session.saved.moves.is_empty()} on.click={ask_to_start_again()}>
-    "Start this town again"
-  </button>
+  <div class="this-town">
+    <button disabled={session.saved.moves.is_empty()} on.click={ask_to_start_again()}>
+      "Start this town again"
+    </button>
+    <a class="button" href="?town={slug(@other)}" on.click={follow_link()}>
+      if @other.is_hard { "Open its hard game" } else { "Open its ordinary game" }
+    </a>
+  </div>
 }
 
 // These more than fill the list's box.
@@ -114,15 +137,10 @@ view SavedTowns() {
 }
 
 view SavedTown(line: Listing) {
-  fn choose() {
-    @is_open = false
-    session.catch_up()
-  }
-
-  <a id="saved-{slug(line.charter)}" href="?town={slug(line.charter)}" on.click={choose()}>
+  <a id="saved-{slug(line.charter)}" href="?town={slug(line.charter)}" on.click={follow_link()}>
     <span><strong>{line.name}</strong>", {designation(line.charter)} "</span>
-    <span class="state" class.finished={line.is_finished()}>
-      if line.is_finished() { "Finished" } else { "{line.explained} of {line.oddities} explained" }
+    <span class="state" class.finished={line.is_finished}>
+      if line.is_finished { "Finished" } else { "{line.explained} of {line.oddities} explained" }
     </span>
   </a>
 }
