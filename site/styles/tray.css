@@ -20,3 +20,14 @@
 .tray-tile:hover:enabled .swatch { translate: 0 -2px }
 .tray-tile[aria-pressed=true] .swatch { translate: 0 -4px; outline: 3px solid var(--gold) }
 .tray-tile:disabled { opacity: .35; cursor: default }
+
+/* A tray can have eleven kinds. Beside the notebook, a second row would take its room from the map. */
+@media (width >= 1020px) {
+  .tray:has(.tray-tile:nth-child(7)) { gap: 8px; padding-inline: 10px }
+  .tray:has(.tray-tile:nth-child(7)) .dig { flex-direction: column; gap: 2px; width: 96px; height: auto; padding: 8px 12px; line-height: 1.15; white-space: normal }
+  .tray-tiles:has(> :nth-child(7)) .tray-tile { flex-basis: 52px }
+  .tray-tiles:has(> :nth-child(9)) .tray-tile { flex-basis: 42px }
+  .tray-tiles:has(> :nth-child(9)) .swatch { width: 42px; height: 42px }
+  .tray-tiles:has(> :nth-child(9)) .label { font-size: .7rem }
+  .tray-tiles:has(> :nth-child(9)) .count { right: calc(50% - 24px) }
+}
