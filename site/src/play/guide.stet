@@ -39,6 +39,11 @@ pub view Guide(on.close) {
         "once no oddity needs a tile. The squares that you leave alone look after themselves. If you run short of a tile, go back up and try another trail."
       </li>
     </ol>
+    <p>
+      <strong>"Trays "</strong>
+      "shows every era's tray from the start, so you can plan for two trails that want one tile."
+    </p>
+    <HardGame/>
     <div class="wide-only">
       <h3>"Mouse and keys"</h3>
       <p>
@@ -47,4 +52,31 @@ pub view Guide(on.close) {
       <shortcuts.Sheet commands={commands.commands}/>
     </div>
   </PaperDialog>
+}
+
+view HardGame() {
+  <h3>"A hard game"</h3>
+  <p>"Towns founds one, or opens this town's other game. Each has its own save."</p>
+  <ul>
+    <li>
+      <strong>"False tiles. "</strong>
+      "Each tray has two more kinds, which never help. Nothing marks them out."
+    </li>
+    <li>
+      <strong>"No free verdicts. "</strong>
+      "Nothing shows whether a tile helps. An oddity is explained once a dig has passed its era."
+    </li>
+    <li>
+      <strong>"Digging. "</strong>
+      "In the deepest open layer, Dig down either opens the next, or names the oddities that still need a tile and counts a failed dig. In 1500 BC, press Finish."
+    </li>
+    <li>
+      <strong>"Going back. "</strong>
+      "Moving among open layers is free, but changing a tile closes those beneath it until you dig again. Undo brings them back. Neither that nor starting again lowers a count."
+    </li>
+    <li>
+      <strong>"Hints. "</strong>
+      "Choose an oddity to ask for one. It gives a step, or says that the trail holds, and counts either way. Repeating the last hint or a failed dig is free until a tile changes."
+    </li>
+  </ul>
 }
