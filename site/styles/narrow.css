@@ -18,6 +18,15 @@
   .notebook { overflow: visible }
 }
 
+/* A small map has larger street names, and its pins move out of their way. See art/lettering.stet. */
+@media (width < 760px) {
+  .street-name { font-size: 16px; stroke-width: 4.5 }
+  .shift-up > * { translate: 0 -36px }
+  .shift-down > * { translate: 0 36px }
+  .shift-left > * { translate: -36px }
+  .shift-right > * { translate: 36px }
+}
+
 @media (width < 600px) {
   .toolbar button { min-width: 0; padding-inline: 9px }
   .commentary { min-height: 3.6rem }
@@ -31,7 +40,8 @@
   .hard-scales button, .this-town > * { flex-basis: 0; height: auto; padding: 4px 6px; line-height: 1.15; text-align: center; white-space: normal }
 
   /* The map is drawn at half size here, so what has to be read is drawn larger. */
-  .street-name { font-size: 14px }
+  .street-name { font-size: 26px; stroke-width: 6 }
+  .street-name.to-come { opacity: 1 }
   .margins { font-size: 17px }
   .pin > * { transform: scale(1.35) }
   .book em { font-size: .85rem }

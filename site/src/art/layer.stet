@@ -5,6 +5,7 @@ import ../rules/era { Era }
 import ../rules/square { reference, x_of, y_of }
 import ../rules/tile { Tile }
 import ./course
+import ./lettering
 import ./sheet { Plot, Sheet }
 import ./tile_art
 
@@ -70,8 +71,8 @@ view Streets(survey: Sheet, era: Era) {
 }
 
 view Names(atlas: Atlas, survey: Sheet, era: Era) {
-  <Name survey={survey} at={atlas.plan.outline.on_high_street(0.6)} is_to_come={era == :beginning}>
-    "High Street"
+  <Name survey={survey} at={lettering.high_street_label(atlas)} is_to_come={era == :beginning}>
+    {lettering.high_street}
   </Name>
   for site in atlas.plan.sites key site.story.cause {
     at = site.label else continue

@@ -5,6 +5,7 @@ import ../founding/outline { Point }
 import ../founding/plan { Street }
 import ../rules/square { Square, map_columns, map_rows, square_count, x_of, y_of }
 import ../rules/tile { Tile }
+import ./lettering { Shift }
 import ./scatter
 import ./warp { Spot, Warp }
 
@@ -20,7 +21,7 @@ pub data Plot {
 
 pub data Road { street: Street, path: Text }
 
-pub data Sheet { warp: Warp, edge: Text, plots: List<Plot>, roads: List<Road>, boundary: Text }
+pub data Sheet { warp: Warp, edge: Text, plots: List<Plot>, roads: List<Road>, boundary: Text, pin_shifts: List<Shift> }
 
 pub fn middle_of(square: Square) -> Point {
   Point { x: F64(x_of(square)) + 0.5, y: F64(y_of(square)) + 0.5 }
@@ -38,6 +39,7 @@ pub fn Sheet.new(atlas: Atlas) -> Sheet {
     plots: List.filled_by(square_count, square => survey(bent, square, lines)),
     roads: atlas.plan.streets.map(street => Road { street, path: bent.curve(street.route) }),
     boundary: bent.curve(boundary, stride: 1.0),
+    pin_shifts: lettering.pin_shifts(atlas, bent),
   }
 }
 

@@ -105,9 +105,7 @@ view Card(case: Case) {
       <footer>
         <span class="place">{whereabouts(case.site)}</span>
         if case.standing is :waiting | :unjudged {
-          <button class="small" on.click={hand.take_hint(case.number)}>
-            "Ask for a hint"
-          </button>
+          <button class="small" on.click={hand.take_hint(case.number)}>"Ask for a hint"</button>
         }
       </footer>
     }
@@ -162,7 +160,7 @@ pub view Pins() {
 
 pub view Pin(site: Site, number: Int, ...g) {
   <g
-    class="pin"
+    class="pin shift-{session.survey.pin_shifts[number - 1].name}"
     role="presentation"
     transform="translate({session.survey.warp.spot(site.pin).text()})"
     data-tip={session.atlas.tell(site.story.question)}
