@@ -21,7 +21,14 @@ pub data Plot {
 
 pub data Road { street: Street, path: Text }
 
-pub data Sheet { warp: Warp, edge: Text, plots: List<Plot>, roads: List<Road>, boundary: Text, pin_shifts: List<Shift> }
+pub data Sheet {
+  warp: Warp,
+  edge: Text,
+  plots: List<Plot>,
+  roads: List<Road>,
+  boundary: Text,
+  pin_shifts: List<Shift>,
+}
 
 pub fn middle_of(square: Square) -> Point {
   Point { x: F64(x_of(square)) + 0.5, y: F64(y_of(square)) + 0.5 }

@@ -65,8 +65,10 @@ pub fn on_lifting(before: Game, after: Game, move: Placement) -> Remark {
 
 pub fn on_hint(reply: Reply) -> Remark {
   text = match reply {
-    :step(:lay(Placement { era, square, tile })) => "The archives show {tile.phrase()} at {reference(square)} in {era.date}."
-    :step(:lift(Placement { era, square, tile })) => "The archives show no {tile.noun()} at {reference(square)} in {era.date}."
+    :step(:lay(Placement { era, square, tile })) =>
+      "The archives show {tile.phrase()} at {reference(square)} in {era.date}."
+    :step(:lift(Placement { era, square, tile })) =>
+      "The archives show no {tile.noun()} at {reference(square)} in {era.date}."
     :holds(number, era) => "Trail {number} holds in {era.date}."
   }
 

@@ -145,7 +145,11 @@ pub fn lift(square: Square) {
 }
 
 fn keep(after: Game, changed: Era, said: Remark) {
-  next = Position { moves: placements(after.history), passed: digging.after_change(@passed, changed) }
+  next = Position {
+    moves: placements(after.history),
+    passed: digging.after_change(@passed, changed),
+  }
+
   if take_step(next) { @last_remark = said }
 }
 

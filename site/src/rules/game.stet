@@ -42,7 +42,8 @@ pub fn Game.at(self, era: Era, square: Square) -> Tile { @history[square].at(era
 pub fn Game.left(self, era: Era, tile: Tile) -> Int {
   claim result >= 0
   claim result + @history.count(column => column.laid(era) == tile)
-    == @town.past.count(column => column.laid(era) == tile) + Int(@town.false_tiles.has(FalseTile { era, tile }))
+    == @town.past.count(column => column.laid(era) == tile)
+      + Int(@town.false_tiles.has(FalseTile { era, tile }))
 
   @town.stock(era, tile) - count_laid(@history, era, tile)
 }

@@ -10,7 +10,11 @@ pub data FalseTile { era: Era, tile: Tile }
 
 // This type holds the third rule of the game. A town can only be made from a whole history, and
 // both the modern map and the tiles that the player gets are read from that.
-pub type Town { pub readonly past: History, pub readonly oddities: List<Oddity>, pub readonly false_tiles: List<FalseTile> = [] }
+pub type Town {
+  pub readonly past: History,
+  pub readonly oddities: List<Oddity>,
+  pub readonly false_tiles: List<FalseTile> = [],
+}
   claim every oddity in @oddities { oddity.is_explained(@past) }
   // There's something to explain, and none of it is explained until a tile has been laid.
   claim not @oddities.is_empty()
@@ -52,7 +56,8 @@ pub fn Town.stock(self, era: Era, tile: Tile) -> Int {
   count_laid(@past, era, tile) + Int(@false_tiles.has(FalseTile { era, tile }))
 }
 
-// The kinds of tile in an era's tray. Their order says nothing about where they go, or which are false.
+// The kinds of tile in an era's tray. Their order says nothing about where they go, or which are
+// false.
 pub fn Town.tray(self, era: Era) -> List<Tile> {
   claim every tile: Tile { result.has(tile) == (@stock(era, tile) > 0) }
 
