@@ -31,6 +31,9 @@ pub type Atlas {
 }
   // The page tells of the plan's sites, and the rules judge the town's oddities. They're the same.
   claim @town.oddities == @plan.sites.map(site => site.oddity())
+  // Only a hard game has false tiles, and none of them can help.
+  claim @charter.is_hard or @town.false_tiles.is_empty()
+  claim false_tiles.are_all_false(@town)
 
 // So the progress bar is full exactly when every card is explained.
 pub proof fn progress_follows_the_sites(atlas: Atlas, game: Game) {

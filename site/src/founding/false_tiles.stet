@@ -1,9 +1,13 @@
 // The false tiles that a hard game adds to each tray.
 import random { Rng }
-import ../rules/era { Era }
+import ../rules/era { Era, era_count }
+import ../rules/game { Game }
+import ../rules/oddity { Oddity }
+import ../rules/square { Square }
 import ../rules/tile { Tile }
 import ../rules/town { FalseTile, Town }
 import ../rules/trail { can_reach, promising_tiles }
+import ../rules/winning { real_trail_reaches }
 
 const kinds_per_tray = 2
 
@@ -23,11 +27,25 @@ fn dead_ends(town: Town, era: Era) -> List<Tile> {
         and not can_carry_a_trail(town, era, tile))
   }
 
-  carriers = town.oddities
-    .filter(oddity => not era.is_older_than(oddity.era))
-    .flat_map(oddity => promising_tiles(town, oddity, era))
   in_tray = town.tray(era)
-  Tile.all.filter(tile => tile.stands_in(era) and not in_tray.has(tile) and not carriers.has(tile))
+  var kinds = Tile.all.filter(tile => tile.stands_in(era) and not in_tray.has(tile))
+  prove every tile: Tile { Tile.all[Int(tile)] == tile }
+  for at, oddity in town.oddities {
+    invariant every tile: Tile {
+      kinds.has(tile)
+        == (tile.stands_in(era)
+          and town.stock(era, tile) == 0
+          and every done in town.oddities[..at] {
+            era.is_older_than(done.era) or not can_reach(town, done, era, tile)
+          })
+    }
+
+    if era.is_older_than(oddity.era) { continue }
+    carriers = promising_tiles(town, oddity, era)
+    kinds = kinds.filter(tile => not carriers.has(tile))
+  }
+
+  kinds
 }
 
 // Whether a tile could be laid in the place of an oddity that's still to be explained. What a
@@ -40,12 +58,26 @@ fn is_tempting(town: Town, era: Era, tile: Tile) -> Bool {
   })
 }
 
+// Whether each false tile stands in its era, is new to its tray, and can carry no trail, even with
+// the help of the other false tiles.
+pub spec fn are_all_false(town: Town) -> Bool {
+  every extra in town.false_tiles {
+    extra.tile.stands_in(extra.era)
+      and town.stock(extra.era, extra.tile) == 1
+      and not can_carry_a_trail(town, extra.era, extra.tile)
+  }
+}
+
 // The same town, with false tiles in its trays.
 pub fn harden(town: Town, edit rng: Rng) -> Town {
+  require town.false_tiles.is_empty()
   claim result.past == town.past and result.oddities == town.oddities
+  claim are_all_false(result)
 
   var chosen = List<FalseTile>()
   for era in Era.all {
+    invariant are_dead_ends(chosen, town)
+
     if era == :today { continue }
     var kinds = dead_ends(town, era)
     rng.shuffle(edit kinds)
@@ -53,5 +85,48 @@ pub fn harden(town: Town, edit rng: Rng) -> Town {
     for tile in ranked[..min(ranked.size, kinds_per_tray)] { chosen.push(FalseTile { era, tile }) }
   }
 
-  town.with_false_tiles(chosen)
+  hard = town.with_false_tiles(chosen)
+  prove every extra in hard.false_tiles {
+    every oddity in town.oddities {
+      extra.era.is_older_than(oddity.era) or not can_reach(hard, oddity, extra.era, extra.tile)
+    }
+  } by {
+    no_trail_is_added(town, hard, oddity, extra.era, extra.tile)
+  }
+
+  hard
+}
+
+spec fn are_dead_ends(extras: [FalseTile], town: Town) -> Bool {
+  every extra in extras {
+    extra.tile.stands_in(extra.era)
+      and town.stock(extra.era, extra.tile) == 0
+      and not can_carry_a_trail(town, extra.era, extra.tile)
+  }
+}
+
+// A trail can go just where it could without the false tiles.
+proof fn no_trail_is_added(town: Town, hard: Town, oddity: Oddity, era: Era, tile: Tile) {
+  require town.false_tiles.is_empty() and hard.past == town.past
+  require are_dead_ends(hard.false_tiles, town)
+  require town.oddities.has(oddity) and not era.is_older_than(oddity.era)
+  claim can_reach(hard, oddity, era, tile) == can_reach(town, oddity, era, tile)
+  decreases era_count - era.depth()
+
+  older = era.older() else return
+  if era == oddity.era { return }
+  prove every below: Tile {
+    can_reach(hard, oddity, older, below) == can_reach(town, oddity, older, below)
+  } by {
+    no_trail_is_added(town, hard, oddity, older, below)
+  }
+}
+
+// However a game is played, no false tile lies anywhere between an oddity's cause and today.
+pub proof fn no_false_tile_helps(game: Game, oddity: Oddity, square: Square, era: Era) {
+  require are_all_false(game.town) and game.town.oddities.has(oddity)
+  require game.at(oddity.era, square) == oddity.cause and not era.is_older_than(oddity.era)
+  claim not game.town.false_tiles.has(FalseTile { era, tile: game.at(era, square) })
+
+  real_trail_reaches(game, oddity, square, era)
 }

@@ -68,6 +68,9 @@ pub fn Shelf.charters(self) -> List<Charter> {
 
 // Returns false, and saves nothing, if the town's game is no longer the one that was `seen`.
 pub fn Shelf.update(edit self, seen: SavedGame, changed: SavedGame) -> Bool {
+  // No save can lower a count, whichever part of the page it comes from.
+  require changed.failed_digs >= seen.failed_digs and changed.hints >= seen.hints
+
   spec others = (old @games).filter(game => game.charter != changed.charter)
 
   // Nobody saves over work that they haven't seen.
@@ -79,6 +82,8 @@ pub fn Shelf.update(edit self, seen: SavedGame, changed: SavedGame) -> Bool {
   // It's what the town opens with next time, and only the oldest of 200 games makes way for it.
   claim if result { @game_for(changed.charter) == changed }
   claim if result and changed != seen { @games == [changed] + others[..min(others.size, 199)] }
+
+  claim @game_for(changed.charter).failed_digs >= (old @game_for(changed.charter)).failed_digs
 
   if @game_for(changed.charter) != seen { return false }
   if changed == seen { return true }

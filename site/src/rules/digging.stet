@@ -4,7 +4,12 @@ import ./era { Era }
 import ./game { Game }
 import ./hint { Hint, hint_for }
 import ./oddity { Oddity }
+import ./square { square_count }
 import ./trail { frontier, is_on_track, is_open, next_era, past_eras, progress }
+import ./winning {
+  a_hint_is_within_reach, every_town_can_be_won, has_same_layers_above, is_solved,
+  only_upper_layers_open_an_era,
+}
 
 pub type Passed = Int where 0 <= it <= past_eras
 
@@ -29,6 +34,15 @@ pub proof fn only_earned_layers_open(game: Game, claimed: Passed, era: Era) {
 
   claim if is_open(era, deepest) { is_open(era, frontier(game)) }
   claim if deepest is none { frontier(game) is none }
+
+  progress_follows_the_frontier(game, era)
+}
+
+proof fn progress_follows_the_frontier(game: Game, era: Era) {
+  claim is_open(era, frontier(game)) == (era.depth() <= progress(game) + 1)
+  claim (frontier(game) is none) == (progress(game) == past_eras)
+
+  every_town_can_be_won(game)
 }
 
 // Whether a dig has passed an oddity's era, which is when it's shown as explained.
@@ -67,6 +81,50 @@ pub fn wanting(game: Game, era: Era) -> List<Int> {
     .filter(number => next_era(game, game.town.oddities[number - 1]) == era)
 }
 
+// A dig passes exactly when it has no oddity to name, and so exactly when the ordinary rule would
+// open the next layer.
+pub proof fn a_failed_dig_names_an_oddity(game: Game, claimed: Passed, era: Era) {
+  require limit(earned(game, claimed)) == era
+
+  spec passes = progress(game) > earned(game, claimed)
+  claim passes == (frontier(game) != era)
+  claim passes == wanting(game, era).is_empty()
+
+  progress_follows_the_frontier(game, era)
+}
+
+// Whatever is laid or lifted in an open layer, right or wrong, the game is then open down to just
+// that layer. So the layers, the progress bar and the cards tell nothing of the new tiles.
+pub proof fn a_move_gives_no_verdict(before: Game, after: Game, claimed: Passed, era: Era) {
+  require era != :today and is_open(era, limit(earned(before, claimed)))
+  require has_same_layers_above(after, before, era)
+  claim limit(earned(after, after_change(earned(before, claimed), era))) == era
+
+  only_earned_layers_open(before, claimed, era)
+  only_upper_layers_open_an_era(before, after, era)
+  progress_follows_the_frontier(after, era)
+}
+
+// Someone who has laid a solution down to the deepest open layer never fails a dig. The town's own
+// past is one, with false tiles or without.
+pub proof fn a_solution_fails_no_dig(game: Game, solution: Game, claimed: Passed, era: Era) {
+  require is_solved(solution) and game.town == solution.town and limit(earned(game, claimed)) == era
+  require every square in 0..square_count {
+    every other: Era {
+      other.is_older_than(era) or game.at(other, square) == solution.at(other, square)
+    }
+  }
+
+  claim progress(game) > earned(game, claimed)
+
+  if era.older() is some(next) {
+    only_upper_layers_open_an_era(solution, game, next)
+    progress_follows_the_frontier(game, next)
+  } else {
+    prove is_solved(game)
+  }
+}
+
 // What asking for a hint brings. `number` is the oddity's number on its card.
 pub type Reply = step(Hint) | holds(number: Int, era: Era)
 
@@ -87,6 +145,7 @@ pub fn reply(game: Game, number: Int, deepest: Era) -> Reply {
 
   oddity = game.town.oddities[number - 1]
   if next_era(game, oddity) is some(era) and not era.is_older_than(deepest) {
+    proof a_hint_is_within_reach(game, oddity, era)
     return :step(hint_for(game, oddity) else panic("an unexplained oddity has no hint"))
   }
 

@@ -7,7 +7,7 @@ import ./oddity { Oddity }
 import ./square { Square, square_count }
 import ./trail { can_reach, frontier, is_on_track, is_open, next_era, past_eras, progress }
 
-spec fn is_solved(game: Game) -> Bool {
+pub spec fn is_solved(game: Game) -> Bool {
   every oddity in game.town.oddities { oddity.is_explained(game.history) }
 }
 
@@ -91,6 +91,37 @@ pub proof fn a_hint_is_within_reach(game: Game, oddity: Oddity, era: Era) {
   }
 }
 
+pub spec fn has_same_layers_above(game: Game, other: Game, era: Era) -> Bool {
+  game.town == other.town and every square in 0..square_count {
+    every newer: Era {
+      if era.is_older_than(newer) { game.at(newer, square) == other.at(newer, square) }
+    }
+  }
+}
+
+// No tile in an era, or beneath it, has any say in whether it's open.
+pub proof fn only_upper_layers_open_an_era(before: Game, after: Game, era: Era) {
+  require has_same_layers_above(after, before, era) and is_open(era, frontier(before))
+  claim is_open(era, frontier(after))
+
+  prove every oddity in after.town.oddities {
+    oddity.is_explained(after.history) or every newer: Era {
+      if era.is_older_than(newer) { is_on_track(after, oddity, newer) }
+    }
+  } by {
+    if oddity.is_explained(before.history) {
+      follower_is_on_track(after, before, oddity, era)
+    } else {
+      prove every newer: Era {
+        if era.is_older_than(newer) { is_on_track(after, oddity, newer) }
+      } by {
+        prove is_on_track(before, oddity, newer)
+        prove every square in oddity.place { after.at(newer, square) == before.at(newer, square) }
+      }
+    }
+  }
+}
+
 proof fn follower_is_accepted(game: Game, solution: Game, era: Era, square: Square) {
   require has_followed(game, solution, era) and game.at(era, square) != solution.at(era, square)
   claim game.refusal(Placement { era, square, tile: solution.at(era, square) }) is none
@@ -131,7 +162,7 @@ proof fn follower_is_on_track(game: Game, solution: Game, oddity: Oddity, era: E
 }
 
 // A trail that has really been laid is one that the calendar allows for.
-proof fn real_trail_reaches(game: Game, oddity: Oddity, square: Square, era: Era) {
+pub proof fn real_trail_reaches(game: Game, oddity: Oddity, square: Square, era: Era) {
   require game.at(oddity.era, square) == oddity.cause and not era.is_older_than(oddity.era)
   claim can_reach(game.town, oddity, era, game.at(era, square))
   decreases era_count - era.depth()
