@@ -76,6 +76,7 @@ pub fn harden(town: Town, edit rng: Rng) -> Town {
 
   var chosen = List<FalseTile>()
   for era in Era.all {
+    // Each is judged by the true tiles alone. The step below shows that the others add nothing.
     invariant are_dead_ends(chosen, town)
 
     if era == :today { continue }

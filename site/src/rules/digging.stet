@@ -102,7 +102,6 @@ pub proof fn a_move_gives_no_verdict(before: Game, after: Game, claimed: Passed,
 
   only_earned_layers_open(before, claimed, era)
   only_upper_layers_open_an_era(before, after, era)
-  progress_follows_the_frontier(after, era)
 }
 
 // Someone who has laid a solution down to the deepest open layer never fails a dig. The town's own
@@ -119,7 +118,6 @@ pub proof fn a_solution_fails_no_dig(game: Game, solution: Game, claimed: Passed
 
   if era.older() is some(next) {
     only_upper_layers_open_an_era(solution, game, next)
-    progress_follows_the_frontier(game, next)
   } else {
     prove is_solved(game)
   }

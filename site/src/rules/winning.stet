@@ -116,7 +116,6 @@ pub proof fn only_upper_layers_open_an_era(before: Game, after: Game, era: Era) 
         if era.is_older_than(newer) { is_on_track(after, oddity, newer) }
       } by {
         prove is_on_track(before, oddity, newer)
-        prove every square in oddity.place { after.at(newer, square) == before.at(newer, square) }
       }
     }
   }
