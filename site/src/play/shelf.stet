@@ -98,7 +98,7 @@ data LooseShelf is Json { games: List<json.RawJson> }
 
 data LooseGame is Json {
   charter: Charter,
-  moves: List<json.RawJson>,
+  moves: json.RawJson?,
   hints: json.RawJson?,
   passed: json.RawJson?,
   failed_digs: json.RawJson?,
@@ -112,9 +112,13 @@ pub fn read_shelf(text: Str) -> Shelf? {
 
 fn salvage(written: json.RawJson) -> SavedGame? {
   game = try json.try_decode<LooseGame>(written.text())
+  moves = json.try_decode<List<json.RawJson>>(game.moves?.text() else "")
+
+  // A hard game is worth keeping for its counts alone.
+  if moves is none and not game.charter.is_hard { return none }
   SavedGame {
     charter: game.charter,
-    moves: game.moves.filter_map(move => json.try_decode<Placement>(move.text())),
+    moves: (moves else []).filter_map(move => json.try_decode<Placement>(move.text())),
     hints: json.try_decode<Size>(game.hints?.text() else "") else 0,
     passed: json.try_decode<Passed>(game.passed?.text() else "") else 0,
     failed_digs: json.try_decode<Size>(game.failed_digs?.text() else "") else 0,

@@ -63,6 +63,7 @@ test "damage to one part of a hard game costs it neither count, and opens nothin
   saved = SavedGame { ..hard_city(1), moves: [bog_move], hints: 3, passed: 1, failed_digs: 2 }
   (good, bad, expected) = each(
     (`"bog"`, `"swamp"`, SavedGame { ..saved, moves: [] }),
+    (`"moves":`, `"moves":7,"lost":`, SavedGame { ..saved, moves: [] }),
     (`"passed":1`, `"passed":7`, SavedGame { ..saved, passed: 0 }),
     (`"passed":1`, `"passed":-1`, SavedGame { ..saved, passed: 0 }),
     (`"passed":1`, `"passed":null`, SavedGame { ..saved, passed: 0 }),
