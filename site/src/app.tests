@@ -93,3 +93,10 @@ test "no sequence of clicks breaks the page" {
   settle_1880(tab)
   tab.run_random_steps(80)
 }
+
+test "nor does any break a hard game" {
+  set_time_limit(2m)
+  tab = open_tab(helpers.hard_norchester)
+  helpers.dig_to_1300(tab)
+  tab.run_random_steps(80)
+}
