@@ -76,15 +76,27 @@ pub fn on_hint(reply: Reply) -> Remark {
 }
 
 pub fn on_failed_dig(numbers: [Int], era: Era) -> Remark {
-  last = numbers.last() else panic("a dig failed with no oddity wanting")
-  others = numbers[..numbers.size - 1].map(number => "{number}").join(", ")
-  wanting = if others.is_empty() {
-    "Oddity {last} still needs"
-  } else {
-    "Oddities {others} and {last} still need"
-  }
-
+  wanting = about_oddities(numbers, "still needs", "still need")
   Remark { text: "The dig failed. {wanting} a tile in {era.date}.", tone: :refused }
+}
+
+// Ends what's said of a move, if anything is, by naming the oddities whose answers it lost.
+pub fn with_losses(take said: Remark?, numbers: [Int]) -> Remark? {
+  if numbers.is_empty() { return said }
+  sentence = "{about_oddities(numbers, "is", "are")} a mystery again."
+  first = said else return Remark { text: sentence }
+  Remark { ..first, text: "{first.text} {sentence}" }
+}
+
+// The start of a sentence, as in "Oddity 2 is" or "Oddities 1, 2 and 3 are".
+fn about_oddities(numbers: [Int], singular: Str, plural: Str) -> Text {
+  last = numbers.last() else panic("there's no oddity to name")
+  others = numbers[..numbers.size - 1].map(number => "{number}").join(", ")
+  if others.is_empty() {
+    "Oddity {last} {singular}"
+  } else {
+    "Oddities {others} and {last} {plural}"
+  }
 }
 
 // Older tiles are out of sight, so the player is told if a move sends any back.

@@ -34,3 +34,13 @@ test "a failed dig names each oddity" {
   expect on_failed_dig([1, 3, 11], :stuart).text
     == "The dig failed. Oddities 1, 3 and 11 still need a tile in 1700."
 }
+
+test "lost answers are named after all that's said of the move, and in its tone" {
+  said = Remark { text: "Explained! It was a pond.", tone: :found }
+  expect with_losses(said, [2])
+    == Remark { text: "Explained! It was a pond. Oddity 2 is a mystery again.", tone: :found }
+  expect with_losses(none, [3, 4]) == Remark { text: "Oddities 3 and 4 are a mystery again." }
+  expect with_losses(none, [1, 2, 11])
+    == Remark { text: "Oddities 1, 2 and 11 are a mystery again." }
+  expect with_losses(said, []) == said and with_losses(none, []) is none
+}

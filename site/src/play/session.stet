@@ -4,6 +4,7 @@ import storage
 import extra/undo
 import ../art/sheet { Sheet }
 import ../founding/atlas { Charter, found }
+import ../rules/answers
 import ../rules/digging { Passed, Reply }
 import ../rules/era { Era }
 import ../rules/game { Game, Placement, placements }
@@ -42,6 +43,7 @@ pub live progress = if @is_hard { @passed } else { trail.progress(@game) }
 pub live frontier = if @is_hard { digging.limit(@passed) } else { trail.frontier(@game) }
 pub live is_complete = @frontier is none
 pub live deepest = @frontier else :beginning
+live answered = answers.answered(@game, @is_hard, @passed)
 
 var chosen_era = Era.today
 pub live era = trail.era_on_show(@chosen_era, @frontier)
@@ -150,7 +152,13 @@ fn keep(after: Game, changed: Era, said: Remark) {
     passed: digging.after_change(@passed, changed),
   }
 
-  if take_step(next) { @last_remark = said }
+  had = @answered
+  if take_step(next) { tell_of_move(said, had) }
+}
+
+// `had` is the answers that the player had just before the move.
+fn tell_of_move(said: Remark?, had: [Bool]) {
+  @last_remark = remark.with_losses(said, answers.lost(had, @answered))
 }
 
 // Changes the moves in a way that can be undone. The steps only change once a save is accepted.
@@ -176,7 +184,10 @@ fn go_back_to(next: Position) -> Bool {
   changed = next.moves.filter(move => not @saved.moves.has(move))
     + @saved.moves.filter(move => not next.moves.has(move))
   @chosen_era = changed.min_by(move => move.era.depth())?.era else @era
-  set_position(next)
+  had = @answered
+  if not set_position(next) { return false }
+  tell_of_move(none, had)
+  true
 }
 
 fn set_position(next: Position) -> Bool {
