@@ -30,6 +30,13 @@ pub fn ask_about(tab: BrowserTab, number: Str) {
 
 pub fn commentary(tab: BrowserTab) -> Text { tab.texts(css(".commentary p")).join("") }
 
+// The numbers that the commentary ends by calling a mystery again.
+pub fn named_as_lost(tab: BrowserTab) -> List<Int> {
+  (_, some(sentence)) = commentary(tab).cut_text("Oddit") else return []
+  subject = sentence.strip_suffix(" a mystery again.") else return []
+  subject.replace(",", "").words().list().filter_map(word => word.to_int())
+}
+
 pub fn tally(tab: BrowserTab) -> Text { tab.texts(css(".tally")).join("") }
 
 // Opens Towns just to read its list.

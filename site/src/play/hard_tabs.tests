@@ -4,8 +4,8 @@ import random { Rng }
 import test_tabs { BrowserTab, css, open_tab }
 import ../founding/atlas { Charter, Scale, found }
 import ../helpers {
-  ask_about, commentary, counts, dig, era_shown, eras_settled, hard_norchester, lay, open_layers,
-  open_with, settle_1880, square, start_again, stored_game, tally,
+  ask_about, commentary, counts, dig, era_shown, eras_settled, hard_norchester, lay, named_as_lost,
+  open_layers, open_with, settle_1880, square, start_again, stored_game, tally,
 }
 import ../rules/era { Era }
 import ../rules/game { Game, Placement, placements }
@@ -92,6 +92,14 @@ fn Model.wanting(self) -> List<Int> {
     .filter(number => next_era(game, game.town.oddities[number - 1]) == deepest)
 }
 
+// The cards that were explained on an earlier board, and are now closed.
+fn Model.lost_since(self, earlier: Board) -> List<Int> {
+  oddities = @board.game.town.oddities
+  List
+    .filled_by(oddities.size, at => at + 1)
+    .filter(number => earlier.deepest.year < oddities[number - 1].era.year <= @board.deepest.year)
+}
+
 fn choose_move(board: Board, step: Step, edit rng: Rng) -> Placement? {
   Board { game, deepest } = board
   era = if rng.chance(0.7) { deepest } else { Era.all[rng.between(1, deepest.depth())] }
@@ -167,6 +175,7 @@ fn take_step(tab: BrowserTab, mover: Int, step: Step, edit model: Model, edit rn
     }
   }
 
+  expect named_as_lost(tab) == if step == :start_again { [] } else { model.lost_since(before) }
   true
 }
 

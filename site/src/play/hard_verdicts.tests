@@ -2,8 +2,8 @@
 import test_tabs { BrowserTab, css, open_tab }
 import ../founding/atlas { Charter, found }
 import ../helpers {
-  commentary, dig, dig_to_1300, era_shown, eras_settled, hard_norchester, lay, open_layers,
-  open_with, square, tally, tray_tile,
+  commentary, counts, dig, dig_to_1300, era_shown, eras_settled, hard_norchester, lay,
+  named_as_lost, open_layers, open_with, square, tally, tray_tile,
 }
 import ../rules/game { placements }
 import ../rules/square as squares { reference }
@@ -49,6 +49,48 @@ test "a card gives its evidence until a dig has passed its era, and then its ans
   expect tab.texts(css(".case:has(.answer) .disc")) == ["1", "2", "3"]
   expect tab.texts(css(".pin.standing-explained")) == ["1", "2", "3"]
   expect tab.count(css(".lead")) == 0
+}
+
+test "a change names the oddities whose cards it closes, whether or not their tiles still hold" {
+  tab = open_tab(hard_norchester)
+  dig_to_1300(tab)
+  tab.click("1880")
+
+  // The meadow leaves every trail as it was, and each lift breaks just one.
+  said = match each("C1", "C4", "D5") {
+    "C1" => {
+      lay(tab, "Meadow", ["C1"])
+      "The meadow was set aside as a park."
+    }
+    "C4" => {
+      tab.press_in(square("C4"), "delete")
+      "You lifted the bog from C4. That sent 1 older tile back to the tray."
+    }
+    else => {
+      tab.press_in(square("D5"), "delete")
+      "You lifted the station from D5."
+    }
+  }
+
+  expect commentary(tab) == "{said} Oddities 1, 2 and 3 are a mystery again."
+  expect tally(tab) == "0 of 6 explained"
+  tab.click("Undo")
+  expect named_as_lost(tab) == [] and tally(tab) == "3 of 6 explained"
+  tab.click("Redo")
+  expect commentary(tab) == "Oddities 1, 2 and 3 are a mystery again."
+  expect counts(tab) == "1 failed dig · 0 hints"
+}
+
+test "taking back a right tile that no dig has passed names no oddity" {
+  tab = open_tab(hard_norchester)
+  dig(tab)
+  lay(tab, "Station", ["D5"])
+  tab.click("Lift the station")
+  expect commentary(tab) == "You lifted the station from D5."
+  for label in ["Undo", "Undo", "Redo", "Redo"] {
+    tab.click(label)
+    expect named_as_lost(tab) == []
+  }
 }
 
 test "in any era, the page looks the same with no tile, with each right one, and with them all" {

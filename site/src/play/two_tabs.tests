@@ -4,8 +4,8 @@ import random
 import test_tabs { BrowserTab, css, open_tab }
 import ../founding/atlas { Charter, Scale, found }
 import ../helpers {
-  commentary, dig, drawn_on, era_shown, lay, reach_the_beginning, settle_1880, square, stored_game,
-  tray_tile,
+  commentary, dig, drawn_on, era_shown, lay, named_as_lost, reach_the_beginning, settle_1880,
+  square, stored_game, tray_tile,
 }
 import ../rules/era { Era }
 import ../rules/game { Game, Placement, placements }
@@ -65,6 +65,15 @@ test "a tab that missed another's moves catches up, and doesn't save over them" 
   expect tab.texts(css(".tally")) == ["5 of 6 explained"]
   expect commentary(tab) == "Norchester was changed in another tab, so here it is as it stands now."
   expect tab.is_disabled("Undo")
+}
+
+test "a move that's refused in a tab that missed a change names no oddity" {
+  tab = open_tab("/")
+  settle_1880(tab)
+  emptied = SavedGame { ..stored_game(tab), moves: [] }
+  tab.store(:local, "towns", json.encode(Shelf { games: [emptied] }), is_heard: false)
+  tab.click(each("Lift the station", "Undo"))
+  expect commentary(tab) == "Norchester was changed in another tab, so here it is as it stands now."
 }
 
 type Saving = lay | lift | undo | redo | hint | start_again
@@ -162,6 +171,17 @@ fn expect_shown(tab: BrowserTab, game: Game) {
   expect tab.texts(css(".tally")) == ["{explained} of {game.town.oddities.size} explained"]
 }
 
+fn lost_between(before: Game, after: Game) -> List<Int> {
+  var numbers = List<Int>()
+  for at, oddity in before.town.oddities {
+    if oddity.is_explained(before.history) and not oddity.is_explained(after.history) {
+      numbers.push(at + 1)
+    }
+  }
+
+  numbers
+}
+
 // What a third tab might save without moving this town's tiles: a hint here, and another town.
 fn save_something_else(tab: BrowserTab, charter: Charter) {
   var shelf = json.decode<Shelf>(tab.stored(:local, "towns") else "")
@@ -190,7 +210,7 @@ test "two tabs show what the rules say, whatever is done in them" {
 
   // Only the tab that moved last has anything to undo.
   var earlier = List<Game>(), mover = false
-  var taken = Set<Step>()
+  var taken = Set<Step>(), losses = 0
   for turn in 0..50 {
     if turn % 3 == 0 { save_something_else(first, charter) }
     (is_second, step) = (rng.chance(0.3), steps[rng.below(steps.size)])
@@ -229,9 +249,11 @@ test "two tabs show what the rules say, whatever is done in them" {
       mover = is_second
     }
 
+    expect named_as_lost(tab) == lost_between(before, game)
+    losses += named_as_lost(tab).size
     taken.add(step)
     for each_tab in tabs { expect_shown(each_tab, game) }
   }
 
-  expect taken.size == Step.all.size
+  expect taken.size == Step.all.size and losses > 0
 }
