@@ -81,7 +81,16 @@ pub fn on_failed_dig(numbers: [Int], era: Era) -> Remark {
 }
 
 // Ends what's said of a move, if anything is, by naming the oddities whose answers it lost.
-pub fn with_losses(take said: Remark?, numbers: [Int]) -> Remark? {
+pub fn with_losses(said: Remark?, numbers: [Int]) -> Remark? {
+  claim if numbers.is_empty() { result == said }
+  claim if not numbers.is_empty() {
+    result is some(line) and line.text.ends_with(" a mystery again.")
+  }
+
+  claim if said is some(first) {
+    result is some(line) and line.text.starts_with(first.text) and line.tone == first.tone
+  }
+
   if numbers.is_empty() { return said }
   sentence = "{about_oddities(numbers, "is", "are")} a mystery again."
   first = said else return Remark { text: sentence }
