@@ -1,8 +1,15 @@
 // Work that the browser had no room for, while another tab goes on saving.
-import test_tabs { BrowserTab, open_tab }
+import json
+import random { Rng }
+import test_tabs { BrowserTab, css, open_tab }
+import ../founding/atlas { Charter, found }
 import ../helpers {
-  changed_elsewhere, commentary, dig, drawn_on, lay, listed, river_course, settle_1880, tally,
+  changed_elsewhere, commentary, dig, drawn_on, lay, listed, open_with, river_course, settle_1880,
+  square, tally,
 }
+import ../rules/game { Placement, placements }
+import ../rules/square as squares { reference }
+import ./shelf { SavedGame, Shelf, slug }
 
 with test_tabs
 
@@ -48,4 +55,129 @@ test "another tab's save of the same game wins, and the line says so" {
       each_tab.reload()
     }
   }
+}
+
+// The bog is laid in each, and stays, so that Towns always has a link to both.
+const games: List<SavedGame> = [
+  Charter { scale: :town, number: 1 },
+  Charter { scale: :town, number: 83, is_hard: true },
+].map(charter => SavedGame { charter, moves: own_tiles(charter).filter(move => move.tile == :bog) })
+
+fn own_tiles(charter: Charter) -> List<Placement> {
+  placements(found(charter).town.past).filter(move => move.era == :victorian)
+}
+
+// A game as the browser held it when a save first failed, and as the tab has it now.
+data Draft { base: SavedGame, own: SavedGame }
+
+data Player { tab: BrowserTab, charter: Charter, drafts: Map<Charter, Draft> = Map() }
+
+fn stored(tab: BrowserTab) -> Shelf { json.decode<Shelf>(tab.stored(:local, "towns") else "") }
+
+fn shows(tab: BrowserTab, game: SavedGame) -> Bool {
+  own_tiles(game.charter)
+    .all(move => (drawn_on(tab, reference(move.square)) == move.tile.name) == game.moves.has(move))
+}
+
+// Forgets the drafts of games that another tab has saved, and returns those whose work that loses.
+fn Player.give_way(edit self, shelf: Shelf) -> List<Charter> {
+  lost = @drafts.keys().filter(charter => {
+    not [@drafts[charter].base, @drafts[charter].own].has(shelf.game_for(charter))
+  })
+
+  @drafts.retain((charter, draft) => shelf.game_for(charter) == draft.base)
+  lost
+}
+
+fn expect_told_of(tab: BrowserTab, lost: [Charter]) {
+  expect commentary(tab).split_text(" was changed in another tab").size == lost.size + 1
+  for charter in lost {
+    expect commentary(tab).contains("{found(charter).name} was changed in another tab")
+  }
+}
+
+type Outcome = saved | unsaved | saved_late | refused | lost_elsewhere | lost_on_choosing
+
+// Lays one of the town's own tiles, or lifts it if it's there.
+fn Player.move(edit self, is_full: Bool, edit rng: Rng) -> Outcome {
+  (tab, before) = (@tab, stored(@tab))
+  for target in ["1880", square("A1")] { tab.click(target) }
+  tiles = own_tiles(@charter)
+  on_screen = tiles.filter(move => drawn_on(tab, reference(move.square)) == move.tile.name)
+  move = rng.choice(tiles.filter(own => own.tile != :bog)) else panic("there's a second tile")
+  if on_screen.has(move) {
+    tab.press_in(square(reference(move.square)), "delete")
+  } else {
+    lay(tab, move.tile.label, [reference(move.square)])
+  }
+
+  var lost = @give_way(before)
+  base = before.game_for(@charter)
+  is_refused = (@drafts.get(@charter)?.own else base).moves != on_screen
+  if is_refused {
+    lost.push_unique(@charter)
+    expect shows(tab, base)
+  } else {
+    own = SavedGame { ..base, moves: tiles.filter(laid => on_screen.has(laid) != (laid == move)) }
+    @drafts[@charter] = Draft { base, own }
+    @drafts.retain((_, draft) => draft.own != draft.base)
+    expect shows(tab, own)
+  }
+
+  expect_told_of(tab, lost)
+  tab.press("escape")
+
+  // A full browser may still take a save that's no longer than the last.
+  is_saved = not is_full or stored(tab) != before
+  is_late = @drafts.any((charter, _) => charter != @charter)
+  if is_saved {
+    for SavedGame { charter, .. } in games {
+      expect stored(tab).game_for(charter)
+        == (@drafts.get(charter)?.own else before.game_for(charter))
+    }
+
+    @drafts.clear()
+  }
+
+  if is_refused { return :refused }
+  if not lost.is_empty() { return :lost_elsewhere }
+  if not is_saved { :unsaved } else if is_late { :saved_late } else { :saved }
+}
+
+// Goes to a game by its line in Towns. Returns whether that lost any work.
+fn Player.choose(edit self, charter: Charter) -> Bool {
+  (tab, before) = (@tab, stored(@tab))
+  for target in ["Towns", css("#saved-{slug(charter)}"), "1880"] { tab.click(target) }
+  @charter = charter
+  lost = @give_way(before)
+  expect shows(tab, @drafts.get(charter)?.own else before.game_for(charter))
+  expect stored(tab) == before
+  expect_told_of(tab, lost)
+  tab.press("escape")
+  not lost.is_empty()
+}
+
+test "whenever storage fills, a move with room saves all of its tab's work, and over no other's" {
+  set_time_limit(3m)
+  var rng = random.new(each(1, 2)), seen = Set<Outcome>()
+  var players =
+    [open_with(games), open_tab("/")].map(tab => Player { tab, charter: games[0].charter })
+
+  // In each round, one tab finds the browser full twice. The other moves, and then it does again.
+  round = [(0, 1.0), (0, 1.0), (1, 0.1), (0, 0.3)]
+  for turn in 0..200 {
+    if turn >= 40 and seen.size == Outcome.all.size { break }
+    (mover, chance_of_full) = round[turn % round.size]
+    edit player = players[mover]
+    if rng.chance(0.6) and player.choose(games[rng.below(games.size)].charter) {
+      seen.add(:lost_on_choosing)
+    }
+
+    is_full = rng.chance(chance_of_full)
+    player.tab.set_storage_full(is_full)
+    seen.add(player.move(is_full, edit rng))
+    player.tab.set_storage_full(false)
+  }
+
+  expect seen.size == Outcome.all.size
 }
