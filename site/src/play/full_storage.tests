@@ -5,7 +5,7 @@ import test_tabs { BrowserTab, css, open_tab }
 import ../founding/atlas { Charter, found }
 import ../helpers {
   changed_elsewhere, commentary, dig, drawn_on, lay, listed, open_with, river_course, settle_1880,
-  square, tally,
+  square, stored_game, tally,
 }
 import ../rules/game { Placement, placements }
 import ../rules/square as squares { reference }
@@ -55,6 +55,40 @@ test "another tab's save of the same game wins, and the line says so" {
       each_tab.reload()
     }
   }
+}
+
+test "Towns lists unsaved work beside another tab's, and opens that tab's game as it stands" {
+  tab = lay_an_unsaved_pond()
+  play_in_ashchester()
+  expect listed(tab) == ["Norchester, village no. 2 2 of 6 explained", ashchester]
+  for target in ["Towns", css("#saved-town-1")] { tab.click(target) }
+  expect tally(tab) == "1 of 9 explained"
+}
+
+test "saving late costs no Undo" {
+  tab = lay_an_unsaved_pond()
+  play_in_ashchester()
+  lay(tab, "River", ["F1"])
+  for _ in 0..2 { tab.click("Undo") }
+  expect stored_game(tab).moves.map(move => move.tile) == [:bog, :station]
+}
+
+test "unsaved work is saved even if its game was cleared away to make room" {
+  tab = lay_an_unsaved_pond()
+  tab.store(:local, "towns", none)
+  lay(tab, "River", ["F1"])
+  expect stored_game(tab).moves.map(move => move.tile) == [:bog, :station, :river, :pond]
+}
+
+test "a move in one town tells of the unsaved work that has given way in another" {
+  tab = lay_an_unsaved_pond()
+  for label in ["Towns", "Open its hard game", "1880"] { tab.click(label) }
+  lay(open_tab("/?town=village-2"), "River", ["F1"])
+  lay(tab, "Station", ["D5"])
+  expect commentary(tab)
+    == "Norchester was changed in another tab, so this tab's unsaved work on it is gone. The station closed, and was pulled down for a supermarket."
+  tab.click("Bog, 1 left")
+  expect commentary(tab).starts_with("Bog can turn into")
 }
 
 // The bog is laid in each, and stays, so that Towns always has a link to both.

@@ -80,6 +80,11 @@ pub fn on_failed_dig(numbers: [Int], era: Era) -> Remark {
   Remark { text: "The dig failed. {wanting} a tile in {era.date}.", tone: :refused }
 }
 
+pub fn on_other_tab(name: Str, is_open: Bool) -> Remark {
+  outcome = if is_open { "here it is as it stands now" } else { "this tab's unsaved work on it is gone" }
+  Remark { text: "{name} was changed in another tab, so {outcome}.", tone: :refused }
+}
+
 // Ends what's said of a move, if anything is, by naming the oddities whose answers it lost.
 pub fn with_losses(said: Remark?, numbers: [Int]) -> Remark? {
   claim if numbers.is_empty() { result == said }

@@ -11,6 +11,7 @@ import ../rules/game { Game, Placement, placements }
 import ../rules/square { Square }
 import ../rules/tile { Tile }
 import ../rules/trail
+import ./backlog { Backlog }
 import ./playback
 import ./remark { Remark }
 import ./shelf { SavedGame, Shelf, read_shelf, read_slug, shelf_key, slug }
@@ -21,8 +22,14 @@ const first_town = Charter { scale: :village, number: 2 }
 live slot =
   storage.slot(shelf_key, Shelf {}, from_text: read_shelf, on.outside_change: follow_other_tab())
 
-pub live own_shelf = @slot.value
-pub live has_unsaved_work = @slot.has_failed
+// Once a save has failed, the slot takes in no other tab's saves. So this stands in for it until a
+// save succeeds.
+pub var backlog: Backlog? = none
+pub live has_unsaved_work = @backlog is some(work) and not work.unsaved().is_empty()
+
+// The games whose unsaved work has given way to another tab's save. They're kept apart from the
+// remark, since they come to light in the course of some other move.
+pub var overtaken = List<Charter>()
 
 // This is read just once, so that a move in another tab doesn't change the town in this one.
 var last_played = @slot.value.games.first()?.charter else first_town
@@ -33,7 +40,7 @@ pub live atlas = found(@charter)
 pub live survey = Sheet(@atlas)
 
 // The game is always rebuilt from its moves, so nothing that's kept here can break a rule.
-pub live saved = @slot.value.game_for(@charter)
+pub live saved = (@backlog?.own else @slot.value).game_for(@charter)
 pub live game = Game.replay(@atlas.town, @saved.moves)
 
 // An ordinary game opens its layers as soon as its tiles allow, and a hard game waits for a dig.
@@ -87,7 +94,19 @@ fn follow_other_tab() {
 }
 
 // Takes in any saves that this tab has missed.
-pub fn catch_up() { @slot.read_again() }
+pub fn catch_up() {
+  work = @backlog else return @slot.read_again()
+  @backlog = rejoin(work)
+  follow_other_tab()
+}
+
+fn rejoin(work: Backlog) -> Backlog {
+  stored = read_stored()
+  @overtaken.append(work.lost_to(stored))
+  Backlog { own: work.joined_with(stored), seen: stored }
+}
+
+fn read_stored() -> Shelf { read_shelf(Storage.get(:local, shelf_key) else "") else Shelf {} }
 
 task open_town {
   restart on @charter
@@ -200,14 +219,14 @@ fn set_position(next: Position) -> Bool {
 // A tab that was frozen may have missed another's saves. Then this catches up, and returns false.
 fn save(changed: SavedGame) -> Bool {
   seen = @saved
-  if @slot.change(it => it.update(seen, changed)) { return true }
+  if @backlog is some(work) { @slot.set(rejoin(work).own) }
+  is_accepted = @slot.change(it => it.update(seen, changed))
+  @backlog = if @slot.has_failed { Backlog { own: @slot.value, seen: read_stored() } } else { none }
+  @overtaken.retain(other => other != changed.charter)
+  if is_accepted { return true }
 
   follow_other_tab()
-  @last_remark = Remark {
-    text: "{@atlas.name} was changed in another tab, so here it is as it stands now.",
-    tone: :refused,
-  }
-
+  @last_remark = remark.on_other_tab(@atlas.name, is_open: true)
   false
 }
 
@@ -237,4 +256,7 @@ pub fn start_again() {
   if take_step(Position {}) { show_era(:today) }
 }
 
-pub fn hush() { @last_remark = none }
+pub fn hush() {
+  @last_remark = none
+  @overtaken.clear()
+}

@@ -38,6 +38,8 @@ pub const shelf_key = "towns"
 // A browser gives a site only so much room, so the oldest games are forgotten.
 pub const most_games = 200
 
+pub fn Shelf.has(self, charter: Charter) -> Bool { @games.any(game => game.charter == charter) }
+
 pub fn Shelf.game_for(self, charter: Charter) -> SavedGame {
   // One town's moves are never played in another.
   claim result.charter == charter

@@ -102,7 +102,7 @@ const first_games = 12
 view SavedTowns() {
   // The games are read afresh, since this tab may have missed another's saves.
   live stored = storage.slot(shelf_key, Shelf {}, from_text: read_shelf)
-  live games = if session.has_unsaved_work { session.own_shelf.games } else { @stored.value.games }
+  live games = (session.backlog?.joined_with(@stored.value) else @stored.value).games
 
   // Each line has to found its town, so the dialog is painted with the first few before the rest.
   var is_painted = false

@@ -1,12 +1,14 @@
 // The era's tiles, and the line that says what's going on.
 import icons { Icon }
 import ../art/tile_art { Swatch }
+import ../founding/atlas { found }
 import ../rules/change { predecessors, sentence, successors }
 import ../rules/square { Square, reference }
 import ../rules/tile { Tile }
 import ./drag
 import ./hand
 import ./playback
+import ./remark { Remark, on_other_tab }
 import ./session
 
 pub view Tray() {
@@ -65,8 +67,11 @@ view TileButton(tile: Tile) {
 pub view Commentary() {
   <div class="commentary">
     <p role="status">
+      for charter in session.overtaken key charter {
+        <Said remark={on_other_tab(found(charter).name, is_open: charter == session.charter)}/>" "
+      }
       if session.last_remark is some(remark) {
-        <span class="remark-{remark.tone.name}">{remark.text}</span>
+        <Said remark={remark}/>
       } else if hand.held is some(tile) {
         <Lineage tile={tile}/>
       } else if hand.selected is some(square) {
@@ -79,6 +84,10 @@ pub view Commentary() {
       <button class="small" on.click={session.lift(square)}>"Lift the {tile.noun()}"</button>
     }
   </div>
+}
+
+view Said(remark: Remark) {
+  <span class="remark-{remark.tone.name}">{remark.text}</span>
 }
 
 fn advice() -> Text {
