@@ -1,14 +1,16 @@
+import json
 import random { Rng }
 import test_tabs { BrowserTab, css, open_tab, wait }
 import ../founding/atlas { Charter, TownNumber, found }
 import ../helpers {
-  dig, drawn_on, lay, open_with, river_course, settle_1880, square, stored_game, tally, tray_tile,
+  changed_elsewhere, commentary, dig, drawn_on, lay, open_with, river_course,
+  settle_1880, square, stored_game, tally, tray_tile,
 }
 import ../rules/era { Era }
 import ../rules/game { Game, Placement, placements }
 import ../rules/square as squares { Square, reference, square_count }
 import ../rules/tile { Tile }
-import ./shelf { SavedGame }
+import ./shelf { SavedGame, Shelf }
 
 with test_tabs
 
@@ -222,4 +224,26 @@ test "any sweep lays its tile on just the squares with none laid in that era or 
   }
 
   expect passed_over.has(era) and passed_over.size > 1
+}
+
+// Has another tab lay a tile, unheard.
+fn lay_behind(tab: BrowserTab, move: Placement) {
+  game = stored_game(tab)
+  shelf = Shelf { games: [SavedGame { ..game, moves: game.moves + [move] }] }
+  tab.store(:local, "towns", json.encode(shelf), is_heard: false)
+}
+
+const pond = Placement { era: :stuart, square: 26, tile: :pond }
+
+test "a sweep ends where it finds that the town has changed, and leaves that in the line" {
+  tab = open_tab("/")
+  settle_1880(tab)
+  dig(tab)
+  lay_behind(tab, pond)
+  tab.click(tray_tile("River"))
+  sweep(tab, ["F1", "F2", "F3"])
+  expect commentary(tab) == changed_elsewhere
+  expect drawn_on(tab, "C4") == "pond" and tab.is_enabled("River, 7 left")
+  sweep(tab, ["F1", "F2", "F3"])
+  expect river_course.filter(at => drawn_on(tab, at) == "river") == ["F1", "F2", "F3"]
 }
