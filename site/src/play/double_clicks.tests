@@ -1,8 +1,8 @@
 // The rest of a gesture that has already touched a square.
 import json
-import test_tabs { BrowserTab, open_blank_tab, open_tab, wait }
+import test_tabs { BrowserTab, css, open_blank_tab, open_tab, wait }
 import ../founding/atlas { Charter, found }
-import ../helpers { commentary, dig, lay, settle_1880, square, tray_tile }
+import ../helpers { commentary, dig, drawn_on, lay, settle_1880, square, tray_tile }
 import ../rules/game { placements }
 import ./shelf { SavedGame, Shelf }
 
@@ -49,4 +49,72 @@ test "a double click on the last tile leaves the playback its lines" {
   }
 
   expect told[1] == told[0] and told[0].size > 6
+}
+
+// Each way that touching a square can turn out.
+table Touch     | laid: Size | date: Str | tile: Str      | at: Str {
+  looks         | 2          | "1700"    | ""             | "C4"
+  is_refused    | 2          | "1700"    | "Pond"         | "C3"
+  lays_one      | 2          | "1700"    | "River"        | "F1"
+  lays_the_last | 2          | "1700"    | "Pond"         | "C4"
+  loses_one     | 10         | "1700"    | "River"        | "C4"
+  finishes      | 14         | "1500 BC" | "Stone circle" | "B2"
+  missed_a_move | 2          | "1700"    | "River"        | "F1"
+}
+
+fn get_ready(browser: Str, touch: Touch) -> BrowserTab {
+  tab = open_in(browser, touch.laid)
+  tab.click(touch.date)
+  if touch == :loses_one { tab.press_in(square("F1"), "delete") }
+  if touch == :missed_a_move { tab.store(:local, "towns", norchester(3), is_heard: false) }
+  if not touch.tile.is_empty() { tab.click(tray_tile(touch.tile)) }
+  tab
+}
+
+fn expect_the_same(once: BrowserTab, twice: BrowserTab) {
+  // That's all but the tooltip, which comes and goes with time.
+  parts = css(".desk > :is(header, nav, main, aside)")
+  expect twice.texts(parts) == once.texts(parts)
+  expect twice.stored(:local, "towns") == once.stored(:local, "towns")
+  for marked in [".square.selected", ".case.chosen"] {
+    expect twice.count(css(marked)) == once.count(css(marked))
+  }
+}
+
+test "whatever one click or key does to a square, a double click or a held key does just that" {
+  set_time_limit(2m)
+  (touch, key) = (each(Touch.all), each("", "enter", "space", "delete", "backspace"))
+  (once, twice) = (get_ready("once", touch), get_ready("twice", touch))
+  if key.is_empty() {
+    once.click(square(touch.at))
+    twice.double_click(square(touch.at))
+  } else {
+    for tab in [once, twice] { tab.focus(square(touch.at)) }
+    once.press(key)
+    twice.key_down(key)
+    twice.key_repeat(key)
+    twice.key_up(key)
+  }
+
+  expect_the_same(once, twice)
+}
+
+// A pin lets clicks through only while a tile is held, and the first half empties the hand.
+test "the second half doesn't go to a pin that lies over the square" {
+  set_time_limit(2m)
+  (once, twice) = (open_in("once", 11), open_in("twice", 11))
+  for tab in [once, twice] {
+    tab.click(tray_tile("Ruin"))
+    (pin, church) = (tab.bounding_box(css(".pin", text: "5")), tab.bounding_box(square("C3")))
+    tab.point_at(
+      square("C3"),
+      pin.x + pin.width / 2.0 - church.x,
+      pin.y + pin.height / 2.0 - church.y,
+    )
+  }
+
+  once.click(square("C3"))
+  twice.double_click(square("C3"))
+  expect drawn_on(twice, "C3") == "ruin"
+  expect_the_same(once, twice)
 }

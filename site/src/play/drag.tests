@@ -3,8 +3,8 @@ import random { Rng }
 import test_tabs { BrowserTab, css, open_tab, wait }
 import ../founding/atlas { Charter, TownNumber, found }
 import ../helpers {
-  changed_elsewhere, commentary, dig, drawn_on, lay, open_with, river_course,
-  settle_1880, square, stored_game, tally, tray_tile,
+  changed_elsewhere, commentary, dig, drawn_on, lay, open_with, river_course, settle_1880, square,
+  stored_game, tally, tray_tile,
 }
 import ../rules/era { Era }
 import ../rules/game { Game, Placement, placements }
@@ -246,4 +246,28 @@ test "a sweep ends where it finds that the town has changed, and leaves that in 
   expect drawn_on(tab, "C4") == "pond" and tab.is_enabled("River, 7 left")
   sweep(tab, ["F1", "F2", "F3"])
   expect river_course.filter(at => drawn_on(tab, at) == "river") == ["F1", "F2", "F3"]
+}
+
+const gatehouse = Placement { era: :medieval, square: 25, tile: :gate }
+
+test "wherever a sweep finds any change from another tab, it saves nothing more, and says so" {
+  set_time_limit(2m)
+  tab = open_dug_to(1, :stuart)
+  tab.click(tray_tile("Town wall"))
+  course: List<Text> = ["C2", "B2", "B3", "B2", "C2"]
+  found_at = each(1, 2)
+  tab.hover(square(course[0]))
+  tab.pointer_down()
+  for at in course[1..found_at] { tab.hover(square(at)) }
+
+  seen = stored_game(tab)
+  missed =
+    each(SavedGame { ..seen, hints: 1 }, SavedGame { ..seen, moves: seen.moves + [gatehouse] })
+  tab.store(:local, "towns", json.encode(Shelf { games: [missed] }), is_heard: false)
+
+  // It's let go on a new square, or where it began, which the browser takes for a click.
+  for at in course[found_at..each(3, 5)] { tab.hover(square(at)) }
+  tab.pointer_up()
+  expect stored_game(tab) == missed
+  expect commentary(tab) == changed_elsewhere.replace("Norchester", "Ashchester")
 }
