@@ -87,14 +87,14 @@ view SquareButton(square: Square, plot: Plot, has_cursor: Bool, on.arrive) {
     aria-label={if @fits { "{@name} (fits)" } else { @name }}
     data-tip="{@name}{@cover}"
     on.focus={on.arrive()}
-    on.click={drag.click_square(square)}
+    on.click={drag.click_square(event, square)}
     on.pointerdown={drag.press_square(event, square)}
     on.pointerenter={drag.enter_square(event, square)}
     on.pointerup={drag.release_on(square)}
-    on.keydown.enter={hand.touch(square)}
-    on.keydown.space.prevent={hand.touch(square)}
-    on.keydown.delete={session.lift(square)}
-    on.keydown.backspace.prevent={session.lift(square)}
+    on.keydown.enter={if not event.repeat { hand.touch(square) }}
+    on.keydown.space.prevent={if not event.repeat { hand.touch(square) }}
+    on.keydown.delete={if not event.repeat { session.lift(square) }}
+    on.keydown.backspace.prevent={if not event.repeat { session.lift(square) }}
   >
     <path class="face" d={plot.outline}/>
     <path class="frame" d={plot.frame}/>

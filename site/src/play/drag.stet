@@ -11,6 +11,8 @@ var drag: Drag? = none
 // The browser takes a sweep that ends where it began for a click, which comes after the drag's end.
 var false_click: Square? = none
 
+var last_clicked: Square? = none
+
 fn is_main_button(event: PointerEvent) -> Bool { event.button == 0 and not event.touch }
 
 pub fn press_tile(event: PointerEvent, tile: Tile) {
@@ -35,7 +37,8 @@ pub fn enter_square(event: PointerEvent, square: Square) {
     :sweep(from) => {
       @false_click = from
       for swept in [from, square] {
-        if hand.can_sweep_over(swept) { hand.touch(swept) }
+        // The rest of the sweep was aimed at a town that has since changed.
+        if hand.can_sweep_over(swept) and not hand.touch(swept) { return end() }
       }
     }
   }
@@ -46,8 +49,11 @@ pub fn release_on(square: Square) {
   if @drag is some(:carry(_)) { hand.touch(square) }
 }
 
-pub fn click_square(square: Square) {
-  if @false_click.take() != square { hand.touch(square) }
+pub fn click_square(event: PointerEvent, square: Square) {
+  // A phone may count quick taps on neighboring squares as a double tap too.
+  is_second_half = event.click_count > 1 and @last_clicked == square
+  @last_clicked = square
+  if @false_click.take() != square and not is_second_half { hand.touch(square) }
 }
 
 pub fn end() { @drag = none }

@@ -81,10 +81,16 @@ pub fn can_sweep_over(square: Square) -> Bool {
   session.game.can_sweep(Placement { era: session.era, square, tile })
 }
 
-// Lays the tile that's held, or with an empty hand just looks at the square.
-pub fn touch(square: Square) {
+// Lays the tile that's held, or with an empty hand just looks at the square. Returns whether a tile
+// was laid.
+pub fn touch(square: Square) -> ignorable Bool {
   @selected = square
-  tile = @held else return put_down()
-  session.lay(Placement { era: session.era, square, tile })
+  tile = @held else {
+    put_down()
+    return false
+  }
+
+  is_laid = session.lay(Placement { era: session.era, square, tile })
   @picked = @held
+  is_laid
 }

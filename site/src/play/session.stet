@@ -141,12 +141,13 @@ pub fn show_era(wanted: Era) {
   @last_remark = none
 }
 
-pub fn lay(move: Placement) {
+// Returns false if the move breaks a rule, or the town turns out to have changed in another tab.
+pub fn lay(move: Placement) -> Bool {
   before = @game
   var after = copy before
   after.lay(move) catch refusal {
     @last_remark = remark.on_refusal(before, move, refusal)
-    return
+    return false
   }
 
   keep(after, move.era, remark.on_laying(@atlas, before, after, move))
@@ -165,14 +166,16 @@ pub fn lift(square: Square) {
   keep(after, @era, remark.on_lifting(before, after, Placement { era: @era, square, tile }))
 }
 
-fn keep(after: Game, changed: Era, said: Remark) {
+fn keep(after: Game, changed: Era, said: Remark) -> ignorable Bool {
   next = Position {
     moves: placements(after.history),
     passed: digging.after_change(@passed, changed),
   }
 
   had = @answered
-  if take_step(next) { tell_of_move(said, had) }
+  if not take_step(next) { return false }
+  tell_of_move(said, had)
+  true
 }
 
 // `had` is the answers that the player had just before the move.
