@@ -1,6 +1,10 @@
 // Where the page is scrolled to after a hint.
-import test_tabs { BrowserTab, css, open_blank_tab }
-import ../helpers { commentary, counts, square }
+import json
+import test_tabs { BrowserTab, css, open_blank_tab, open_tab }
+import ../founding/atlas { Charter, found }
+import ../helpers { commentary, counts, dig, open_with, square, stored_game }
+import ../rules/game { Placement, placements }
+import ./shelf { SavedGame, Shelf }
 
 with test_tabs
 
@@ -49,4 +53,83 @@ test "the counts stick to the top of a phone's screen whole" {
   scroll_to_card(tab, 11, 422.0)
   expect tab.bounding_box(css(".tally")).y < 0.0
   expect tab.bounding_box(css(".counts")).y == 0.0
+}
+
+test "at 1280 by 800, a hint scrolls nothing" {
+  tab = open_tab("/?town=village-2")
+  tab.resize(1280, 800)
+  dig(tab)
+  tab.click(css("#case-2 > button"))
+  before = [".map", ".notebook h2"].map(part => tab.bounding_box(css(part)))
+  tab.click("Ask for a hint")
+  expect commentary(tab) == "The archives show a bog at C4 in 1880."
+  expect [".map", ".notebook h2"].map(part => tab.bounding_box(css(part))) == before
+}
+
+// Each thing that asking can bring, with the card that's asked and the square that's named.
+table Answer | number: Int | at: Str | said: Str {
+  lay        | 2           | "C4"    | "The archives show a bog at C4 in 1880."
+  lift       | 2           | "C1"    | "The archives show no bog at C1 in 1880."
+  // This one turns to another layer, which takes away the button that was pressed.
+  go_up      | 8           | "E5"    | "The archives show farmland at E5 in 1880."
+  holds      | 6           | ""      | "Trail 6 holds in 1880."
+  too_late   | 2           | ""      | "Norchester was changed in another tab, so here it is as it stands now."
+}
+
+fn game_for(answer: Answer) -> SavedGame {
+  charter = Charter { scale: :village, number: 2, is_hard: answer == :holds }
+  if answer == :go_up {
+    city = Charter { scale: :city, number: 2 }
+    own = placements(found(city).town.past)
+    return SavedGame {
+      charter: city,
+      moves: own.filter(move => move.era == :victorian and move.tile != :field),
+    }
+  }
+
+  station = Placement { era: :victorian, square: 35, tile: :station }
+  bog = Placement { era: :victorian, square: 2, tile: :bog }
+  SavedGame { charter, moves: if answer == :lift { [bog, station] } else { [station] } }
+}
+
+fn scrolled(tab: BrowserTab) -> F64 { -tab.bounding_box(css(".desk")).y }
+
+test "any hint is on the screen, with its square if both fit, and nothing moves if they were" {
+  set_time_limit(3m)
+  answer = each(Answer.all)
+  tab = open_with([game_for(answer)])
+  tab.set_reduced_motion(true)
+  var moves = Set<Bool>()
+  for (width, height) in [(390, 664), (320, 480), (844, 390), (700, 1400), (1280, 400)] {
+    tab.resize(width, height)
+
+    // The button is at the top of the screen, and then at the bottom, as far as the page allows.
+    for y in [40.0, F64(height) - 40.0] {
+      tab.click(if answer == :go_up { "1700" } else { "1880" })
+      if not tab.is_visible("Ask for a hint") { tab.click(css("#case-{answer.number} > button")) }
+      tab.scroll_by("Ask for a hint", 0.0, tab.bounding_box("Ask for a hint").y - y)
+      tab.hover("Ask for a hint")
+      if answer == :too_late {
+        missed = SavedGame { ..stored_game(tab), hints: stored_game(tab).hints + 1 }
+        tab.store(:local, "towns", json.encode(Shelf { games: [missed] }), is_heard: false)
+      }
+
+      before = scrolled(tab)
+      tab.click("Ask for a hint")
+      expect commentary(tab) == answer.said and is_on_screen(tab, line, height)
+
+      words = tab.bounding_box(line)
+      top = if answer.at.is_empty() { words.y } else { tab.bounding_box(square(answer.at)).y }
+      bottom = words.y + words.height
+      if bottom - top <= F64(height) { expect top >= 0.0 }
+
+      // Another layer's cards can make the page too short to stay scrolled as far as it was.
+      furthest = max(tab.bounding_box(css(".desk")).height - F64(height), 0.0).round()
+      moved = scrolled(tab) - min(before, furthest)
+      if top + moved >= 0.0 and bottom + moved <= F64(height) { expect moved == 0.0 }
+      moves.add(moved != 0.0)
+    }
+  }
+
+  expect moves.size == 2
 }
