@@ -19,3 +19,6 @@
 
 /* A square's tooltip lies over its neighbor, which still has to take a click. */
 .tip { pointer-events: none }
+
+/* A hint scrolls to these, and the browser rounds how far, which could leave a sliver cut off. */
+.square, #line { scroll-margin-block: .5px }

@@ -16,6 +16,7 @@
   .desk > main { grid-template-rows: auto }
   .map { height: auto }
   .notebook { overflow: visible }
+  .counts { top: 0 }
 }
 
 /* A small map has larger street names, and its pins move out of their way. See art/lettering.stet. */

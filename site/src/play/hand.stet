@@ -2,7 +2,7 @@
 import ../rules/digging
 import ../rules/era { Era }
 import ../rules/game { Placement }
-import ../rules/square { Square }
+import ../rules/square { Square, reference }
 import ../rules/tile { Tile }
 import ./playback
 import ./session
@@ -63,12 +63,22 @@ pub fn dig_down() {
 // Turns to the hint's era and square, and picks up its tile, but leaves the move to the player.
 pub fn take_hint(number: Int) {
   reply = digging.reply(session.game, number, session.deepest)
-  if not session.count_hint(reply) { return }
-  :step(step) = reply else return
+  if not session.count_hint(reply) { return bring_into_view(none) }
+  :step(step) = reply else return bring_into_view(none)
   playback.pause()
   session.turn_to(step.placement().era)
   @selected = step.placement().square
   @picked = if step is :lay(move) { move.tile } else { none }
+  bring_into_view(@selected)
+}
+
+// The cards can be a long way beneath the line. That goes last, so it wins if both don't fit.
+action bring_into_view(named: Square?) {
+  restart if running
+
+  await next_draw()
+  if named is some(square) { Window.scroll_into_view("square-{reference(square)}") }
+  Window.scroll_into_view("line")
 }
 
 pub fn can_lay_on(square: Square) -> Bool {

@@ -66,7 +66,7 @@ view TileButton(tile: Tile) {
 
 pub view Commentary() {
   <div class="commentary">
-    <p role="status">
+    <p id="line" role="status">
       for charter in session.overtaken key charter {
         <Said remark={on_other_tab(found(charter).name, is_open: charter == session.charter)}/>" "
       }
