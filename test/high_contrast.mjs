@@ -18,18 +18,20 @@ async function takeIn(png) {
   window.contrastOf = shades => (Math.max(...shades) + .05) / (Math.min(...shades) + .05)
 }
 
-// The words in these elements that don't stand out from what's behind them by WCAG's 4.5 to 1.
-function faintWords(selector) {
-  const texts = [...document.querySelectorAll(selector)]
+// The words on the screen that don't stand out from what's behind them by WCAG's 4.5 to 1. Disabled
+// controls are meant to be faint, and the map is a picture, which keeps its own colors.
+function faintWords() {
+  const texts = [...document.querySelectorAll(".desk :not(:disabled, :disabled *, .map *)")]
     .flatMap(element => [...element.childNodes])
     .filter(node => node.nodeType == Node.TEXT_NODE && node.data.trim())
-  if (texts.length == 0) return [`anything in ${selector}`]
 
   return texts.filter(text => {
     const range = new Range()
     range.selectNode(text)
     const box = range.getClientRects()[0], shades = []
     if (!box) return false
+    const onTop = document.elementFromPoint(box.left + box.width / 2, box.bottom - 1)
+    if (!text.parentElement.closest("button, p, li, h1, h2, h3")?.contains(onTop)) return false
 
     // Just the middle of the line is read, so that a neighbor's edge can't pass for a letter.
     for (let y = box.top + box.height * .35; y < box.top + box.height * .7; y += .5) {
@@ -52,40 +54,53 @@ function sixthsOfTheBar() {
   }).join("")
 }
 
-await withTab(async ({ send, run, click, visit }) => {
+// Norchester's own past, an era at a time. Each tile's name is followed by its squares.
+const past = [
+  [["Bog", "C4"], ["Station", "D5"]],
+  [["River", "F1", "F2", "F3", "G3", "G4", "G5", "G6"], ["Pond", "C4"]],
+  [["Ferry", "F2"]],
+  [["Ruin", "C3"]],
+  [["Heath", "B2"], ["Fort", "C3"]],
+  [["Stone circle", "B2"]],
+]
+
+// Plays the whole town, and looks at the page with each tile in hand and at the end.
+async function play({ send, run, click, visit }, address, fail) {
+  async function look(settled) {
+    await run(takeIn, (await send("Page.captureScreenshot")).data)
+    for (const faint of await run(faintWords)) fail(`"${faint}" can't be read.`)
+    const bar = await run(sixthsOfTheBar)
+    if (bar != "#".repeat(settled).padEnd(6, "-")) fail(`the bar is [${bar}] with ${settled} settled.`)
+  }
+
+  await visit(address)
+  for (const [settled, tiles] of past.entries()) {
+    await click(".dig")
+    for (const [label, ...squares] of tiles) {
+      await click(`.tray-tile[aria-label^='${label},']`)
+      await look(settled)
+      for (const square of squares) await click(`#square-${square}`)
+    }
+  }
+
+  if (address.endsWith("hard")) await click(".dig")
+  await click(".finale button")
+  await look(6)
+}
+
+await withTab(async tab => {
   for (const scheme of ["light", "dark"]) {
     const features = { "forced-colors": "active", "prefers-color-scheme": scheme, "prefers-reduced-motion": "reduce" }
-    await send("Emulation.setEmulatedMedia", {
+    await tab.send("Emulation.setEmulatedMedia", {
       features: Object.entries(features).map(([name, value]) => ({ name, value })),
     })
 
-    await send("Emulation.setDeviceMetricsOverride", { width: 1280, height: 800, deviceScaleFactor: 2, mobile: false })
-
-    function fail(what) {
-      console.log(`In the ${scheme} scheme, ${what}`)
-      process.exitCode = 1
+    for (const [width, address] of [[1280, "/?town=village-2"], [390, "/?town=village-2-hard"]]) {
+      await tab.send("Emulation.setDeviceMetricsOverride", { width, height: 800, deviceScaleFactor: 2, mobile: false })
+      await play(tab, address, what => {
+        console.log(`In the ${scheme} scheme at ${width} px, ${what}`)
+        process.exitCode = 1
+      })
     }
-
-    async function expectPlain(words, settled) {
-      await run(takeIn, (await send("Page.captureScreenshot")).data)
-      for (const faint of await run(faintWords, words)) fail(`"${faint}" can't be read.`)
-      const bar = await run(sixthsOfTheBar)
-      if (bar != "#".repeat(settled).padEnd(6, "-")) fail(`the bar is [${bar}] with ${settled} settled.`)
-    }
-
-    const pick = label => click(`.tray-tile[aria-label^='${label},']`)
-
-    async function lay(label, ...squares) {
-      await pick(label)
-      for (const square of squares) await click(`#square-${square}`)
-    }
-
-    await visit("/?town=village-2")
-    await click(".dig")
-    await lay("Bog", "C4")
-    await lay("Station", "D5")
-    await click(".dig")
-    await pick("River")
-    await expectPlain("[aria-pressed=true] span, .stratum[aria-current] small", 1)
   }
 })
