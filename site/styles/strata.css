@@ -21,3 +21,11 @@
 .slab .ground-streets { fill: #d0a791 }
 :disabled > .slab .slab-top { fill: #43342a }
 :disabled > .slab .slab-side { fill: #33271f }
+
+/* High contrast takes away every background, and gives the chosen layer the text color for Highlight. */
+@media (forced-colors: active) {
+  .depth { outline: 1px solid CanvasText }
+  .depth > div { background: CanvasText }
+  .stratum[aria-current]:enabled { background: Highlight }
+  .stratum[aria-current] :is(.date, small) { color: inherit; opacity: 1 }
+}

@@ -31,3 +31,9 @@
   .tray-tiles:has(> :nth-child(9)) .label { font-size: .7rem }
   .tray-tiles:has(> :nth-child(9)) .count { right: calc(50% - 24px) }
 }
+
+/* High contrast gives the held tile the text color for Highlight. */
+@media (forced-colors: active) {
+  .tray-tile[aria-pressed=true] { background: Highlight }
+  .tray-tile[aria-pressed=true] .count { background: Canvas; color: CanvasText }
+}
