@@ -30,7 +30,8 @@ pub fn ask_about(tab: BrowserTab, number: Str) {
 
 pub fn commentary(tab: BrowserTab) -> Text { tab.texts(css(".commentary p")).join("") }
 
-pub const changed_elsewhere = "Norchester was changed in another tab, so here it is as it stands now."
+pub const changed_elsewhere =
+  "Norchester was changed in another tab, so here it is as it stands now."
 
 // The numbers that the commentary ends by calling a mystery again.
 pub fn named_as_lost(tab: BrowserTab) -> List<Int> {

@@ -81,7 +81,12 @@ pub fn on_failed_dig(numbers: [Int], era: Era) -> Remark {
 }
 
 pub fn on_other_tab(name: Str, is_open: Bool) -> Remark {
-  outcome = if is_open { "here it is as it stands now" } else { "this tab's unsaved work on it is gone" }
+  outcome = if is_open {
+    "here it is as it stands now"
+  } else {
+    "this tab's unsaved work on it is gone"
+  }
+
   Remark { text: "{name} was changed in another tab, so {outcome}.", tone: :refused }
 }
 

@@ -106,7 +106,9 @@ fn rejoin(work: Backlog) -> Backlog {
   Backlog { own: work.joined_with(stored), seen: stored }
 }
 
-fn read_stored() -> Shelf { read_shelf(Storage.get(:local, shelf_key) else "") else Shelf {} }
+fn read_stored() -> Shelf {
+  read_shelf(Storage.get(:local, shelf_key) else "") else Shelf {}
+}
 
 task open_town {
   restart on @charter
