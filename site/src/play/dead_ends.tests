@@ -1,6 +1,11 @@
 // A failed dig in a layer that no tiles could pass.
 import test_tabs { open_tab }
-import ../helpers { commentary, counts, dig, era_shown, hard_norchester, lay }
+import ../founding/atlas { Charter, found }
+import ../helpers { commentary, counts, dig, era_shown, hard_norchester, lay, open_with }
+import ../rules/era { Era }
+import ../rules/game { Game, placements }
+import ../rules/plain_search { plain_way }
+import ./shelf { SavedGame }
 
 with test_tabs
 
@@ -48,4 +53,27 @@ test "a tile that's only in the wrong place is no dead end" {
   lay(tab, "Station", ["B3"])
   dig(tab)
   expect commentary(tab) == "The dig failed. Oddities 1 and 2 still need a tile in 1880."
+}
+
+test "a player who doesn't plan ahead is sent up from just the layers that nothing would pass" {
+  set_time_limit(3m)
+  var dead_ends = 0
+  for number in 1..=8 {
+    charter = Charter { scale: :city, number, is_hard: true }
+    var game = Game(found(charter).town)
+    for passed, era in Era.all[1..] {
+      tab = open_with([SavedGame { charter, moves: placements(game.history), passed }])
+      tab.click(era.date)
+      dig(tab)
+      way = plain_way(game, era)
+      advice =
+        "No way of laying the tray for {era.date} will pass. Try another trail in a layer above."
+      expect commentary(tab).ends_with(" a tile in {era.date}. {advice}") == (way is none)
+      tab.close()
+      dead_ends += Int(way is none)
+      game = way else break
+    }
+  }
+
+  expect dead_ends > 1
 }

@@ -9,6 +9,7 @@ import ../helpers {
 }
 import ../rules/era { Era }
 import ../rules/game { Game, Placement, placements }
+import ../rules/plain_search { plain_way }
 import ../rules/square as squares { reference, square_count }
 import ../rules/trail { frontier, next_era }
 import ./shelf { SavedGame, Shelf }
@@ -139,8 +140,10 @@ fn take_step(tab: BrowserTab, mover: Int, step: Step, edit model: Model, edit rn
       if passes { model.board.deepest = next }
       if not passes and not memory.has_failed { model.failed_digs += 1 }
       model.tabs[mover].has_failed = not passes
-      named = commentary(tab).replace(",", "").words().list().filter_map(word => word.to_int())
+      (verdict, advice) = commentary(tab).cut_text(" No way of laying the tray for ")
+      named = verdict.replace(",", "").words().list().filter_map(word => word.to_int())
       expect named == if passes { [] } else { model.wanting() }
+      expect (advice is none) == (plain_way(game, before.deepest) is not none)
     }
     :hint => {
       number = rng.between(game.town.oddities.size - 1, game.town.oddities.size)
