@@ -68,7 +68,7 @@ view HardGame() {
     </li>
     <li>
       <strong>"Digging. "</strong>
-      "In the deepest open layer, Dig down either opens the next, or names the oddities that still need a tile and counts a failed dig. In 1500 BC, press Finish."
+      "In the deepest open layer, Dig down either opens the next, or names the oddities that still need a tile and counts a failed dig. If no way of laying that tray would pass, it sends you to a layer above. In 1500 BC, press Finish."
     </li>
     <li>
       <strong>"Going back. "</strong>

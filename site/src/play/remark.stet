@@ -75,9 +75,14 @@ pub fn on_hint(reply: Reply) -> Remark {
   Remark { text, tone: :hint }
 }
 
-pub fn on_failed_dig(numbers: [Int], era: Era) -> Remark {
+pub fn on_failed_dig(numbers: [Int], era: Era, is_dead_end: Bool) -> Remark {
   wanting = about_oddities(numbers, "still needs", "still need")
-  Remark { text: "The dig failed. {wanting} a tile in {era.date}.", tone: :refused }
+  var text = "The dig failed. {wanting} a tile in {era.date}."
+  if is_dead_end {
+    text += " No way of laying the tray for {era.date} will pass. Try another trail in a layer above."
+  }
+
+  Remark { text, tone: :refused }
 }
 
 pub fn on_other_tab(name: Str, is_open: Bool) -> Remark {

@@ -30,8 +30,9 @@ test "a move that explains an oddity still tells of the older tiles that it send
 }
 
 test "a failed dig names each oddity" {
-  expect on_failed_dig([2], :roman).text == "The dig failed. Oddity 2 still needs a tile in AD 200."
-  expect on_failed_dig([1, 3, 11], :stuart).text
+  expect on_failed_dig([2], :roman, false).text
+    == "The dig failed. Oddity 2 still needs a tile in AD 200."
+  expect on_failed_dig([1, 3, 11], :stuart, false).text
     == "The dig failed. Oddities 1, 3 and 11 still need a tile in 1700."
 }
 

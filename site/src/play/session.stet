@@ -5,6 +5,7 @@ import extra/undo
 import ../art/sheet { Sheet }
 import ../founding/atlas { Charter, found }
 import ../rules/answers
+import ../rules/dead_end { is_dead_end }
 import ../rules/digging { Passed, Reply }
 import ../rules/era { Era }
 import ../rules/game { Game, Placement, placements }
@@ -253,7 +254,7 @@ pub fn dig() -> Bool {
   if @passed > before { return true }
 
   @last_failed_dig = layer
-  @last_remark = remark.on_failed_dig(digging.wanting(@game, layer), layer)
+  @last_remark = remark.on_failed_dig(digging.wanting(@game, layer), layer, is_dead_end(@game, layer))
   false
 }
 

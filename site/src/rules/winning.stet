@@ -12,7 +12,7 @@ pub spec fn is_solved(game: Game) -> Bool {
 }
 
 // Whether a player has laid all of a solution's tiles above `era`, and no wrong ones in it.
-spec fn has_followed(game: Game, solution: Game, era: Era) -> Bool {
+pub spec fn has_followed(game: Game, solution: Game, era: Era) -> Bool {
   game.town == solution.town and every square in 0..square_count {
     laid = game.history[square].laid(era)
     (laid is none or laid == solution.history[square].laid(era)) and every newer: Era {
