@@ -254,7 +254,8 @@ pub fn dig() -> Bool {
   if @passed > before { return true }
 
   @last_failed_dig = layer
-  @last_remark = remark.on_failed_dig(digging.wanting(@game, layer), layer, is_dead_end(@game, layer))
+  @last_remark =
+    remark.on_failed_dig(digging.wanting(@game, layer), layer, is_dead_end(@game, layer))
   false
 }
 

@@ -26,7 +26,9 @@ fn decide(game: Game, era: Era, undecided: [Square]) -> Game? {
   }
 
   // It's no use going on once all of an oddity's place is decided, and it still needs a tile.
-  decided = game.town.oddities.filter(oddity => oddity.place.has(square) and not oddity.place.any(at => rest.has(at)))
+  decided = game.town.oddities.filter(
+    oddity => oddity.place.has(square) and not oddity.place.any(at => rest.has(at))
+  )
   for choice in choices {
     if decided.any(oddity => next_era(choice, oddity) == era) { continue }
     if decide(choice, era, rest) is some(way) { return way }

@@ -121,7 +121,7 @@ pub proof fn only_upper_layers_open_an_era(before: Game, after: Game, era: Era) 
   }
 }
 
-proof fn follower_is_accepted(game: Game, solution: Game, era: Era, square: Square) {
+pub proof fn follower_is_accepted(game: Game, solution: Game, era: Era, square: Square) {
   require has_followed(game, solution, era) and game.at(era, square) != solution.at(era, square)
   claim game.refusal(Placement { era, square, tile: solution.at(era, square) }) is none
 
