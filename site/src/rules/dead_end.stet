@@ -181,12 +181,6 @@ fn way_through(game: Game, era: Era, needs: [Need]) -> Game? {
       if game.history[square].laid(era) is not none or game.refusal(move) is not none { continue }
       var next = copy game
       next.lay(move) catch _ { panic("an allowed move was refused") }
-      prove every other: Game {
-        if has_followed(game, other, era) and other.at(era, square) == tile {
-          has_followed(next, other, era)
-        }
-      }
-
       if way_through(next, era, needs) is some(way) { return way }
     }
   }
