@@ -25,7 +25,10 @@ pub fn Backlog.joined_with(self, stored: Shelf) -> Shelf {
   // Each game is this tab's if only this tab has changed it, and otherwise is as it was saved. Only
   // a full shelf leaves one out.
   claim every charter: Charter {
-    is_own = @has_changed(charter) and not @is_overtaken(charter, stored)
+    seen = @seen.game_for(charter)
+    is_own = @own.has(charter)
+      and @own.game_for(charter) != seen
+      and (not stored.has(charter) or stored.game_for(charter) == seen)
     result.game_for(charter) == (if is_own { @own } else { stored }).game_for(charter)
       or (result.games.size == 200 and not result.has(charter))
   }
@@ -47,10 +50,13 @@ pub fn Backlog.joined_with(self, stored: Shelf) -> Shelf {
 // The games whose unsaved work that loses.
 pub fn Backlog.lost_to(self, stored: Shelf) -> List<Charter> {
   claim every charter: Charter {
+    (seen, own, saved) = (@seen.game_for(charter), @own.game_for(charter), stored.game_for(charter))
     result.has(charter)
-      == (@has_changed(charter)
-        and @is_overtaken(charter, stored)
-        and stored.game_for(charter) != @own.game_for(charter))
+      == (@own.has(charter)
+        and stored.has(charter)
+        and own != seen
+        and saved != seen
+        and saved != own)
   }
 
   @unsaved().filter(
