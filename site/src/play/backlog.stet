@@ -43,6 +43,13 @@ pub fn Backlog.joined_with(self, stored: Shelf) -> Shelf {
   kept = @unsaved().filter(charter => not @is_overtaken(charter, stored))
   var games = kept.map(charter => @own.game_for(charter))
     + stored.games.filter(game => not kept.has(game.charter))
+
+  // Until the oldest make way, no game is left out.
+  prove every charter: Charter {
+    (Shelf { games }).game_for(charter)
+      == (if kept.has(charter) { @own } else { stored }).game_for(charter)
+  }
+
   games.truncate(most_games)
   Shelf { games }
 }
