@@ -1,5 +1,8 @@
-import test_tabs { css, open_blank_tab, open_tab }
-import ./helpers { commentary, dig, drawn_on, lay, settle_1880, square, tray_tile }
+import test_tabs { css, open_tab }
+import ./helpers {
+  commentary, dig, dig_to_1300, drawn_on, hard_norchester, lay, open_phone, settle_1880, square,
+  tray_tile,
+}
 
 with test_tabs
 
@@ -76,9 +79,7 @@ test "the map can be played with the keyboard" {
 }
 
 test "a city fits a phone, and can be played by tapping" {
-  tab = open_blank_tab()
-  tab.add_touch_screen()
-  tab.resize(360, 760)
+  tab = open_phone(360, 760)
   tab.visit("/?town=city-77")
   tab.tap(css(".dig"))
   tab.tap(tray_tile("Gasworks"))
@@ -96,7 +97,7 @@ test "no sequence of clicks breaks the page" {
 
 test "nor does any break a hard game" {
   set_time_limit(2m)
-  tab = open_tab(helpers.hard_norchester)
-  helpers.dig_to_1300(tab)
+  tab = open_tab(hard_norchester)
+  dig_to_1300(tab)
   tab.run_random_steps(80)
 }

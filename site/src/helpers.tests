@@ -1,9 +1,21 @@
-// Steps for playing the first town, Norchester. Its own past has a bog and a station in 1880, a
-// river and a pond in 1700, a ferry in 1300, a ruin in AD 900, a heath and a fort in AD 200, and a
-// stone circle at the beginning.
+// What the page's tests share. Most of them play the first town, Norchester. Its own past has a bog
+// and a station in 1880, a river and a pond in 1700, a ferry in 1300, a ruin in AD 900, a heath and
+// a fort in AD 200, and a stone circle at the beginning.
 import json
 import test_tabs { BrowserTab, css, open_blank_tab }
+import ./founding/atlas { Charter, found }
 import ./play/shelf { SavedGame, Shelf }
+import ./rules/game { Placement, placements }
+
+pub const norchester = Charter { scale: :village, number: 2 }
+
+// The tiles of a town's own past, newest first.
+pub fn own_past(charter: Charter) -> List<Placement> { placements(found(charter).town.past) }
+
+// A game in which the first few of those have been laid. Norchester has 15.
+pub fn played_to(charter: Charter, laid: Size) -> SavedGame {
+  SavedGame { charter, moves: own_past(charter)[..laid].list() }
+}
 
 pub fn square(reference: Str) -> Text { css("#square-{reference}") }
 
@@ -13,6 +25,8 @@ pub fn lay(tab: BrowserTab, label: Str, references: [Str]) {
   tab.click(tray_tile(label))
   for reference in references { tab.click(square(reference)) }
 }
+
+pub fn lift(tab: BrowserTab, reference: Str) { tab.press_in(square(reference), "delete") }
 
 pub fn dig(tab: BrowserTab) { tab.click(css(".dig")) }
 
@@ -56,19 +70,6 @@ pub fn read_tray(tab: BrowserTab, date: Str) -> List<Text> {
   kinds = tab.texts(css("[aria-label='Tray for {date}'] li"))
   tab.click("Close")
   kinds
-}
-
-// Opens the page in a browser that has saved these games, at the first of them.
-pub fn open_with(games: List<SavedGame>) -> BrowserTab {
-  tab = open_blank_tab()
-  tab.store(:local, "towns", json.encode(Shelf { games }))
-  tab.visit("/")
-  tab
-}
-
-// The game that was saved last.
-pub fn stored_game(tab: BrowserTab) -> SavedGame {
-  json.decode<Shelf>(tab.stored(:local, "towns") else "").games[0]
 }
 
 pub fn era_shown(tab: BrowserTab) -> Text {
@@ -129,4 +130,42 @@ pub fn dig_to_1300(tab: BrowserTab) {
 
 pub fn start_again(tab: BrowserTab) {
   for label in ["Towns", "Start this town again", "Lift them all"] { tab.click(label) }
+}
+
+pub fn stored_shelf(tab: BrowserTab) -> Shelf {
+  json.decode<Shelf>(tab.stored(:local, "towns") else "")
+}
+
+// The game that was saved last.
+pub fn stored_game(tab: BrowserTab) -> SavedGame { stored_shelf(tab).games[0] }
+
+// Saves these games in place of all that the browser holds, as another tab might.
+pub fn store_games(tab: BrowserTab, games: List<SavedGame>) {
+  tab.store(:local, "towns", json.encode(Shelf { games }))
+}
+
+// The same, but this tab doesn't hear of it, as happens to one that the browser has frozen.
+pub fn miss_a_save(tab: BrowserTab, games: List<SavedGame>) {
+  tab.store(:local, "towns", json.encode(Shelf { games }), is_heard: false)
+}
+
+pub fn miss_a_hint(tab: BrowserTab) {
+  game = stored_game(tab)
+  miss_a_save(tab, [SavedGame { ..game, hints: game.hints + 1 }])
+}
+
+// Opens the page in a browser that has saved these games, at the first of them.
+pub fn open_with(games: List<SavedGame>, browser: Str = "tab") -> BrowserTab {
+  tab = open_blank_tab(browser: browser)
+  store_games(tab, games)
+  tab.visit("/")
+  tab
+}
+
+// A tab with a touch screen, which has yet to visit the page.
+pub fn open_phone(width: Int, height: Int) -> BrowserTab {
+  tab = open_blank_tab()
+  tab.add_touch_screen()
+  tab.resize(width, height)
+  tab
 }

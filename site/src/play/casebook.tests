@@ -1,5 +1,5 @@
 import test_tabs { BrowserTab, css, open_tab }
-import ../helpers { commentary, dig, lay, river_course, settle_1880 }
+import ../helpers { commentary, dig, lay, river_course, settle_1880, square }
 
 with test_tabs
 
@@ -46,7 +46,7 @@ test "a river with a gap in it explains nothing" {
   dig(tab)
   lay(tab, "River", river_course[..6])
   expect numbers(tab, "waiting") == ["2", "3"]
-  tab.click(helpers.square("G6"))
+  tab.click(square("G6"))
   expect numbers(tab, "explained") == ["1", "3"]
 }
 
@@ -70,7 +70,7 @@ test "a wall with a gap in it explains nothing" {
   expect tab.texts(css(".place")) == ["All along F2, G2, G3, G5, G6, F6"]
   lay(tab, "Town wall", ["F2", "G2", "G3", "G5", "G6"])
   expect numbers(tab, "explained") == ["1", "2", "3"]
-  tab.click(helpers.square("F6"))
+  tab.click(square("F6"))
   expect numbers(tab, "explained") == ["1", "2", "3", "6"]
 }
 

@@ -1,7 +1,7 @@
 import test_tabs { css, open_tab, wait }
 import ../helpers {
   dig, drawn_on, era_shown, lay, lay_any_tile, reach_the_beginning, settle_1700, settle_1880,
-  square,
+  square, start_again,
 }
 
 with test_tabs
@@ -46,9 +46,7 @@ test "undo stops a history that's playing, and redo plays it again" {
 test "starting again can be undone" {
   tab = open_tab("/")
   settle_1880(tab)
-  tab.click("Towns")
-  tab.click("Start this town again")
-  tab.click("Lift them all")
+  start_again(tab)
   tab.click("Undo")
   expect drawn_on(tab, "C4") == "bog"
 }

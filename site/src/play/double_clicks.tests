@@ -1,10 +1,9 @@
 // The rest of a gesture that has already touched a square.
-import json
-import test_tabs { BrowserTab, css, open_blank_tab, open_tab, wait }
-import ../founding/atlas { Charter, found }
-import ../helpers { commentary, dig, drawn_on, lay, settle_1880, square, tray_tile }
-import ../rules/game { placements }
-import ./shelf { SavedGame, Shelf }
+import test_tabs { BrowserTab, css, open_tab, wait }
+import ../helpers {
+  commentary, dig, drawn_on, lay, lift, miss_a_save, norchester, open_with, played_to, settle_1880,
+  square, tray_tile,
+}
 
 with test_tabs
 
@@ -18,18 +17,9 @@ test "a double click that replaces a tile leaves the word of what was lost" {
   expect commentary(tab) == "The river silted up into a bog. Oddity 2 is a mystery again."
 }
 
-// Norchester, with the first few of its own 15 tiles laid.
-fn norchester(laid: Size) -> Text {
-  charter = Charter { scale: :village, number: 2 }
-  moves = placements(found(charter).town.past)[..laid].list()
-  json.encode(Shelf { games: [SavedGame { charter, moves }] })
-}
-
 fn open_in(browser: Str, laid: Size) -> BrowserTab {
-  tab = open_blank_tab(browser: browser)
+  tab = open_with([played_to(norchester, laid)], browser: browser)
   tab.set_frame_rate(1)
-  tab.store(:local, "towns", norchester(laid))
-  tab.visit("/")
   tab
 }
 
@@ -65,8 +55,8 @@ table Touch     | laid: Size | date: Str | tile: Str      | at: Str {
 fn get_ready(browser: Str, touch: Touch) -> BrowserTab {
   tab = open_in(browser, touch.laid)
   tab.click(touch.date)
-  if touch == :loses_one { tab.press_in(square("F1"), "delete") }
-  if touch == :missed_a_move { tab.store(:local, "towns", norchester(3), is_heard: false) }
+  if touch == :loses_one { lift(tab, "F1") }
+  if touch == :missed_a_move { miss_a_save(tab, [played_to(norchester, 3)]) }
   if not touch.tile.is_empty() { tab.click(tray_tile(touch.tile)) }
   tab
 }

@@ -1,16 +1,15 @@
-import json
 import random { Rng }
 import test_tabs { BrowserTab, css, open_tab, wait }
 import ../founding/atlas { Charter, TownNumber, found }
 import ../helpers {
-  changed_elsewhere, commentary, dig, drawn_on, lay, open_with, river_course, settle_1880, square,
-  stored_game, tally, tray_tile,
+  changed_elsewhere, commentary, dig, drawn_on, lay, lift, miss_a_save, open_with, own_past,
+  river_course, settle_1880, square, stored_game, tally, tray_tile,
 }
 import ../rules/era { Era }
 import ../rules/game { Game, Placement, placements }
 import ../rules/square as squares { Square, reference, square_count }
 import ../rules/tile { Tile }
-import ./shelf { SavedGame, Shelf }
+import ./shelf { SavedGame }
 
 with test_tabs
 
@@ -101,7 +100,7 @@ fn open_still(game: SavedGame) -> BrowserTab {
 // Opens a market town with its own past laid as far down as an era.
 fn open_dug_to(number: TownNumber, era: Era) -> BrowserTab {
   charter = Charter { scale: :town, number }
-  moves = placements(found(charter).town.past).filter(move => not move.era.is_older_than(era))
+  moves = own_past(charter).filter(move => not move.era.is_older_than(era))
   open_still(SavedGame { charter, moves })
 }
 
@@ -153,7 +152,7 @@ test "after a sweep has passed over a tile, every other way of laying still repl
 test "a river that's swept over a trail leaves its older tiles in place" {
   tab = open_dug_to(24, :roman)
   tab.click("1700")
-  for at in ["G3", "G4"] { tab.press_in(square(at), "delete") }
+  for at in ["G3", "G4"] { lift(tab, at) }
   tab.click(tray_tile("River"))
   sweep(tab, ["G5", "G4", "G3"])
   expect ["G5", "G4", "G3"].map(at => drawn_on(tab, at)) == ["bog", "river", "river"]
@@ -226,20 +225,14 @@ test "any sweep lays its tile on just the squares with none laid in that era or 
   expect passed_over.has(era) and passed_over.size > 1
 }
 
-// Has another tab lay a tile, unheard.
-fn lay_behind(tab: BrowserTab, move: Placement) {
-  game = stored_game(tab)
-  shelf = Shelf { games: [SavedGame { ..game, moves: game.moves + [move] }] }
-  tab.store(:local, "towns", json.encode(shelf), is_heard: false)
-}
-
 const pond = Placement { era: :stuart, square: 26, tile: :pond }
 
 test "a sweep ends where it finds that the town has changed, and leaves that in the line" {
   tab = open_tab("/")
   settle_1880(tab)
   dig(tab)
-  lay_behind(tab, pond)
+  seen = stored_game(tab)
+  miss_a_save(tab, [SavedGame { ..seen, moves: seen.moves + [pond] }])
   tab.click(tray_tile("River"))
   sweep(tab, ["F1", "F2", "F3"])
   expect commentary(tab) == changed_elsewhere
@@ -263,7 +256,7 @@ test "wherever a sweep finds any change from another tab, it saves nothing more,
   seen = stored_game(tab)
   missed =
     each(SavedGame { ..seen, hints: 1 }, SavedGame { ..seen, moves: seen.moves + [gatehouse] })
-  tab.store(:local, "towns", json.encode(Shelf { games: [missed] }), is_heard: false)
+  miss_a_save(tab, [missed])
 
   // It's let go on a new square, or where it began, which the browser takes for a click.
   for at in course[found_at..each(3, 5)] { tab.hover(square(at)) }

@@ -1,5 +1,5 @@
 import test_tabs { BrowserTab, css, open_tab, wait }
-import ../helpers { commentary, drawn_on, era_shown, lay, reach_the_beginning, square }
+import ../helpers { commentary, drawn_on, era_shown, lay, lift, reach_the_beginning, square }
 
 with test_tabs
 
@@ -41,7 +41,7 @@ test "a history that isn't the town's own wins too, and is still won after a rel
   tab = open_tab("/")
   reach_the_beginning(tab)
   tab.click("AD 200")
-  tab.press_in(square("B2"), "delete")
+  lift(tab, "B2")
   lay(tab, "Heath", ["B1"])
   tab.click("1500 BC")
   lay(tab, "Stone circle", ["B1"])
@@ -83,7 +83,7 @@ test "a finished history can be looked at, but not picked apart" {
   tab.click("1700")
   tab.click(square("C4"))
   expect commentary(tab) == "C4: Pond. The pond silted up into a bog."
-  tab.press_in(square("C4"), "delete")
+  lift(tab, "C4")
   expect drawn_on(tab, "C4") == "pond" and tab.count(css(".commentary button")) == 0
 }
 

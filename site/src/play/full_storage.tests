@@ -1,13 +1,12 @@
 // Work that the browser had no room for, while another tab goes on saving.
-import json
 import random { Rng }
 import test_tabs { BrowserTab, css, open_tab }
 import ../founding/atlas { Charter, found }
 import ../helpers {
-  changed_elsewhere, commentary, dig, drawn_on, lay, listed, open_with, river_course, settle_1880,
-  square, stored_game, tally,
+  changed_elsewhere, commentary, dig, drawn_on, lay, lift, listed, open_with, own_past,
+  river_course, settle_1880, square, stored_game, stored_shelf, tally,
 }
-import ../rules/game { Placement, placements }
+import ../rules/game { Placement }
 import ../rules/square as squares { reference }
 import ./shelf { SavedGame, Shelf, slug }
 
@@ -98,15 +97,13 @@ const games: List<SavedGame> = [
 ].map(charter => SavedGame { charter, moves: own_tiles(charter).filter(move => move.tile == :bog) })
 
 fn own_tiles(charter: Charter) -> List<Placement> {
-  placements(found(charter).town.past).filter(move => move.era == :victorian)
+  own_past(charter).filter(move => move.era == :victorian)
 }
 
 // A game as the browser held it when a save first failed, and as the tab has it now.
 data Draft { base: SavedGame, own: SavedGame }
 
 data Player { tab: BrowserTab, charter: Charter, drafts: Map<Charter, Draft> = Map() }
-
-fn stored(tab: BrowserTab) -> Shelf { json.decode<Shelf>(tab.stored(:local, "towns") else "") }
 
 fn shows(tab: BrowserTab, game: SavedGame) -> Bool {
   own_tiles(game.charter)
@@ -134,13 +131,13 @@ type Outcome = saved | unsaved | saved_late | refused | lost_elsewhere | lost_on
 
 // Lays one of the town's own tiles, or lifts it if it's there.
 fn Player.move(edit self, is_full: Bool, edit rng: Rng) -> Outcome {
-  (tab, before) = (@tab, stored(@tab))
+  (tab, before) = (@tab, stored_shelf(@tab))
   for target in ["1880", square("A1")] { tab.click(target) }
   tiles = own_tiles(@charter)
   on_screen = tiles.filter(move => drawn_on(tab, reference(move.square)) == move.tile.name)
   move = rng.choice(tiles.filter(own => own.tile != :bog)) else panic("there's a second tile")
   if on_screen.has(move) {
-    tab.press_in(square(reference(move.square)), "delete")
+    lift(tab, reference(move.square))
   } else {
     lay(tab, move.tile.label, [reference(move.square)])
   }
@@ -162,11 +159,11 @@ fn Player.move(edit self, is_full: Bool, edit rng: Rng) -> Outcome {
   tab.press("escape")
 
   // A full browser may still take a save that's no longer than the last.
-  is_saved = not is_full or stored(tab) != before
+  is_saved = not is_full or stored_shelf(tab) != before
   is_late = @drafts.any((charter, _) => charter != @charter)
   if is_saved {
     for SavedGame { charter, .. } in games {
-      expect stored(tab).game_for(charter)
+      expect stored_shelf(tab).game_for(charter)
         == (@drafts.get(charter)?.own else before.game_for(charter))
     }
 
@@ -180,12 +177,12 @@ fn Player.move(edit self, is_full: Bool, edit rng: Rng) -> Outcome {
 
 // Goes to a game by its line in Towns. Returns whether that lost any work.
 fn Player.choose(edit self, charter: Charter) -> Bool {
-  (tab, before) = (@tab, stored(@tab))
+  (tab, before) = (@tab, stored_shelf(@tab))
   for target in ["Towns", css("#saved-{slug(charter)}"), "1880"] { tab.click(target) }
   @charter = charter
   lost = @give_way(before)
   expect shows(tab, @drafts.get(charter)?.own else before.game_for(charter))
-  expect stored(tab) == before
+  expect stored_shelf(tab) == before
   expect_told_of(tab, lost)
   tab.press("escape")
   not lost.is_empty()

@@ -1,13 +1,12 @@
-import json
 import random
 import test_tabs { BrowserTab, css, open_tab }
-import ../founding/atlas { Charter, found }
+import ../founding/atlas { Charter }
 import ../helpers {
-  ask_about, commentary, dig, drawn_on, era_shown, lay, lay_any_tile, open_with,
-  reach_the_beginning, square, stored_game, tray_tile,
+  ask_about, changed_elsewhere, commentary, dig, drawn_on, era_shown, lay, lay_any_tile, lift,
+  miss_a_save, norchester, open_with, own_past, played_to, reach_the_beginning, square, start_again,
+  stored_game,
 }
-import ../rules/game { placements }
-import ./shelf { SavedGame, Shelf }
+import ./shelf { SavedGame }
 
 with test_tabs
 
@@ -41,8 +40,7 @@ test "a hint points out a misplaced tile" {
 
 test "a hint turns to the layer above, if that's where the town's own past was left" {
   charter = Charter { scale: :city, number: 2 }
-  moves = placements(found(charter).town.past)
-    .filter(move => move.era == :victorian and move.tile != :field)
+  moves = own_past(charter).filter(move => move.era == :victorian and move.tile != :field)
   tab = open_with([SavedGame { charter, moves }])
   expect era_shown(tab) == "1700"
   ask_about(tab, "8")
@@ -74,7 +72,7 @@ test "a hint that's asked for three times counts once, and starting again keeps 
 
   tab.click(square("C4"))
   expect drawn_on(tab, "C4") == "bog"
-  for label in ["Towns", "Start this town again", "Lift them all"] { tab.click(label) }
+  start_again(tab)
   tab.reload()
   reach_the_beginning(tab)
   lay(tab, "Stone circle", ["B2"])
@@ -83,7 +81,7 @@ test "a hint that's asked for three times counts once, and starting again keeps 
 
 // Lays the station where it explains nothing, or lifts it from there.
 fn move_the_station(tab: BrowserTab) {
-  if drawn_on(tab, "B3") == "station" { return tab.press_in(square("B3"), "delete") }
+  if drawn_on(tab, "B3") == "station" { return lift(tab, "B3") }
   tab.press("escape")
   lay(tab, "Station", ["B3"])
 }
@@ -140,21 +138,12 @@ test "a hint that's shown again changes no save, and no order" {
   expect tab.stored(:local, "towns") == before
 }
 
-// Another tab lays the bog at C4 in Norchester, and this one doesn't hear of it.
-fn miss_the_bog(tab: BrowserTab, hints: Size) {
-  moves: List<Placement> = [Placement { era: :victorian, square: 26, tile: :bog }]
-  game = SavedGame { charter: Charter { scale: :village, number: 2 }, moves, hints }
-  tab.store(:local, "towns", json.encode(Shelf { games: [game] }), is_heard: false)
-}
-
-const caught_up = "Norchester was changed in another tab, so here it is as it stands now."
-
 test "a tab that has missed a move says so, and gives no hint" {
   tab = open_tab("/?town=village-2")
   dig(tab)
-  miss_the_bog(tab, 0)
+  miss_a_save(tab, [played_to(norchester, 1)])
   ask_about(tab, "1")
-  expect commentary(tab) == caught_up
+  expect commentary(tab) == changed_elsewhere
   expect drawn_on(tab, "C4") == "bog" and stored_game(tab).hints == 0
   expect tab.count(css(".square.selected")) == 0
   expect tab.attribute("Station, 1 left", "aria-pressed") == "false"
@@ -177,8 +166,8 @@ test "a refused hint points at nothing, whether it's to lay or to lift, new or a
   tab.click(square("A1"))
   before = pointers(tab)
 
-  miss_the_bog(tab, asked_before)
+  miss_a_save(tab, [SavedGame { ..played_to(norchester, 1), hints: asked_before }])
   ask_about(tab, number)
-  expect commentary(tab) == caught_up and stored_game(tab).hints == asked_before
+  expect commentary(tab) == changed_elsewhere and stored_game(tab).hints == asked_before
   expect pointers(tab) == before
 }

@@ -1,8 +1,8 @@
 // Digging in a hard game, and going back up.
-import test_tabs { BrowserTab, css, open_tab, wait }
+import test_tabs { css, open_tab, wait }
 import ../helpers {
   commentary, counts, dig, dig_to_1300, drawn_on, era_shown, eras_settled, hard_norchester, lay,
-  open_layers, reach_the_beginning, settle_1880, square, start_again, tally,
+  lift, open_layers, reach_the_beginning, settle_1880, start_again, tally,
 }
 
 with test_tabs
@@ -108,7 +108,7 @@ test "a change closes the layers beneath, rightly or wrongly, and Undo and Redo 
   dig_to_1300(tab)
   expect tally(tab) == "3 of 6 explained"
   tab.click("1880")
-  tab.press_in(square("D5"), "delete")
+  lift(tab, "D5")
   expect open_layers(tab) == ["Today", "1880"] and tally(tab) == "0 of 6 explained"
   lay(tab, "Station", ["D5"])
   expect open_layers(tab) == ["Today", "1880"]

@@ -1,18 +1,18 @@
 // A hard game in two tabs at once.
-import json
 import random { Rng }
-import test_tabs { BrowserTab, css, open_tab }
+import test_tabs { BrowserTab, open_tab }
 import ../founding/atlas { Charter, Scale, found }
 import ../helpers {
-  ask_about, commentary, counts, dig, era_shown, eras_settled, hard_norchester, lay, named_as_lost,
-  open_layers, open_with, settle_1880, square, start_again, stored_game, tally,
+  ask_about, changed_elsewhere, commentary, counts, dig, era_shown, eras_settled, hard_norchester,
+  lay, lift, miss_a_save, named_as_lost, open_layers, open_with, settle_1880, start_again,
+  stored_game, tally,
 }
 import ../rules/era { Era }
 import ../rules/game { Game, Placement, placements }
 import ../rules/plain_search { plain_way }
 import ../rules/square as squares { reference, square_count }
 import ../rules/trail { frontier, next_era }
-import ./shelf { SavedGame, Shelf }
+import ./shelf { SavedGame }
 
 with test_tabs
 
@@ -30,10 +30,10 @@ test "a tab that has missed a change says so, and neither judges nor counts the 
     SavedGame { ..seen, hints: 1 },
     SavedGame { ..seen, moves: [Placement { era: :victorian, square: 2, tile: :bog }] },
   )
-  tab.store(:local, "towns", json.encode(Shelf { games: [missed] }), is_heard: false)
+  miss_a_save(tab, [missed])
 
   dig(tab)
-  expect commentary(tab) == "Norchester was changed in another tab, so here it is as it stands now."
+  expect commentary(tab) == changed_elsewhere
   expect stored_game(tab) == missed and open_layers(tab) == ["Today", "1880"]
 }
 
@@ -42,7 +42,7 @@ test "a move, a hint or an Undo in a tab that has missed a failed dig doesn't lo
   dig(tab)
   lay(tab, "Bog", ["C4"])
   missed = SavedGame { ..stored_game(tab), failed_digs: 1 }
-  tab.store(:local, "towns", json.encode(Shelf { games: [missed] }), is_heard: false)
+  miss_a_save(tab, [missed])
   step = each(Step.lay, :hint, :undo)
 
   // The first try is refused, and the second is saved.
@@ -123,7 +123,7 @@ fn take_step(tab: BrowserTab, mover: Int, step: Step, edit model: Model, edit rn
       move = choose_move(before, step, edit rng) else return false
       tab.click(move.era.date)
       if step == :lift {
-        tab.press_in(square(reference(move.square)), "delete")
+        lift(tab, reference(move.square))
         game.lift(move.era, move.square)
       } else {
         lay(tab, move.tile.label, [reference(move.square)])

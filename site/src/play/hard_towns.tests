@@ -1,11 +1,10 @@
 // Starting a hard game, and coming back to one.
-import json
 import test_tabs { css, open_tab }
 import ../helpers {
   counts, dig, dig_to_1300, drawn_on, era_shown, hard_norchester, lay, listed, open_layers,
-  river_course, settle_1880, stored_game, tally,
+  river_course, settle_1880, store_games, stored_game, tally,
 }
-import ./shelf { SavedGame, Shelf }
+import ./shelf { SavedGame }
 
 with test_tabs
 
@@ -52,7 +51,7 @@ test "a save that has lost its station opens in 1880, and keeps what was laid be
   dig_to_1300(tab)
   saved = stored_game(tab)
   damaged = SavedGame { ..saved, moves: saved.moves.filter(move => move.tile != :station) }
-  tab.store(:local, "towns", json.encode(Shelf { games: [damaged] }))
+  store_games(tab, [damaged])
   tab.reload()
   expect era_shown(tab) == "1880" and tab.is_disabled("1700") and tally(tab) == "0 of 6 explained"
   expect listed(tab) == ["Norchester, village no. 2, hard 0 of 6 explained"]

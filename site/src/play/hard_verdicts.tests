@@ -1,11 +1,10 @@
 // What a hard game keeps to itself.
 import test_tabs { BrowserTab, css, open_tab }
-import ../founding/atlas { Charter, found }
+import ../founding/atlas { Charter }
 import ../helpers {
-  commentary, counts, dig, dig_to_1300, era_shown, eras_settled, hard_norchester, lay,
-  named_as_lost, open_layers, open_with, square, tally, tray_tile,
+  commentary, counts, dig, dig_to_1300, era_shown, eras_settled, hard_norchester, lay, lift,
+  named_as_lost, open_layers, open_with, own_past, square, tally, tray_tile,
 }
-import ../rules/game { placements }
 import ../rules/square as squares { reference }
 import ./shelf { SavedGame }
 
@@ -63,11 +62,11 @@ test "a change names the oddities whose cards it closes, whether or not their ti
       "The meadow was set aside as a park."
     }
     "C4" => {
-      tab.press_in(square("C4"), "delete")
+      lift(tab, "C4")
       "You lifted the bog from C4. That sent 1 older tile back to the tray."
     }
     else => {
-      tab.press_in(square("D5"), "delete")
+      lift(tab, "D5")
       "You lifted the station from D5."
     }
   }
@@ -96,7 +95,7 @@ test "taking back a right tile that no dig has passed names no oddity" {
 test "in any era, the page looks the same with no tile, with each right one, and with them all" {
   set_time_limit(2m)
   charter = Charter { scale: :city, number: 4242, is_hard: true }
-  solution = placements(found(charter).town.past)
+  solution = own_past(charter)
   passed = each(0..6)
   moves = solution.filter(move => move.era.depth() <= passed)
   tab = open_with([SavedGame { charter, moves, passed }])

@@ -1,20 +1,20 @@
 // Where the page is scrolled to after a hint.
-import json
-import test_tabs { BrowserTab, css, open_blank_tab, open_tab }
-import ../founding/atlas { Charter, found }
-import ../helpers { commentary, counts, dig, open_with, square, stored_game }
-import ../rules/game { Placement, placements }
-import ./shelf { SavedGame, Shelf }
+import test_tabs { BrowserTab, css, open_tab }
+import ../founding/atlas { Charter }
+import ../helpers {
+  changed_elsewhere, commentary, counts, dig, miss_a_hint, norchester, open_phone, open_with,
+  own_past, square,
+}
+import ../rules/game { Placement }
+import ./shelf { SavedGame }
 
 with test_tabs
 
 const line = css(".commentary p")
 
-fn open_on_a_phone(address: Str, height: Int) -> BrowserTab {
-  tab = open_blank_tab()
-  tab.add_touch_screen()
+fn open_1880_on_a_phone(address: Str, height: Int) -> BrowserTab {
+  tab = open_phone(390, height)
   tab.set_reduced_motion(true)
-  tab.resize(390, height)
   tab.visit(address)
   tab.tap("1880")
   tab
@@ -33,7 +33,7 @@ fn is_on_screen(tab: BrowserTab, target: Str, height: Int) -> Bool {
 }
 
 test "on a phone, a hint from the last card is brought onto the screen" {
-  tab = open_on_a_phone("/?town=city-4242-hard", 844)
+  tab = open_1880_on_a_phone("/?town=city-4242-hard", 844)
   scroll_to_card(tab, 11, 422.0)
   tab.tap("Ask for a hint")
   expect commentary(tab) == "Trail 11 holds in 1880." and counts(tab) == "0 failed digs · 1 hint"
@@ -41,7 +41,7 @@ test "on a phone, a hint from the last card is brought onto the screen" {
 }
 
 test "so is the square that a hint names" {
-  tab = open_on_a_phone("/?town=village-2", 664)
+  tab = open_1880_on_a_phone("/?town=village-2", 664)
   scroll_to_card(tab, 2, 332.0)
   tab.tap("Ask for a hint")
   expect commentary(tab) == "The archives show a bog at C4 in 1880."
@@ -49,7 +49,7 @@ test "so is the square that a hint names" {
 }
 
 test "the counts stick to the top of a phone's screen whole" {
-  tab = open_on_a_phone("/?town=city-4242-hard", 844)
+  tab = open_1880_on_a_phone("/?town=city-4242-hard", 844)
   scroll_to_card(tab, 11, 422.0)
   expect tab.bounding_box(css(".tally")).y < 0.0
   expect tab.bounding_box(css(".counts")).y == 0.0
@@ -73,14 +73,14 @@ table Answer | number: Int | at: Str | said: Str {
   // This one turns to another layer, which takes away the button that was pressed.
   go_up      | 8           | "E5"    | "The archives show farmland at E5 in 1880."
   holds      | 6           | ""      | "Trail 6 holds in 1880."
-  too_late   | 2           | ""      | "Norchester was changed in another tab, so here it is as it stands now."
+  too_late   | 2           | ""      | changed_elsewhere
 }
 
 fn game_for(answer: Answer) -> SavedGame {
-  charter = Charter { scale: :village, number: 2, is_hard: answer == :holds }
+  charter = Charter { ..norchester, is_hard: answer == :holds }
   if answer == :go_up {
     city = Charter { scale: :city, number: 2 }
-    own = placements(found(city).town.past)
+    own = own_past(city)
     return SavedGame {
       charter: city,
       moves: own.filter(move => move.era == :victorian and move.tile != :field),
@@ -109,10 +109,7 @@ test "any hint is on the screen, with its square if both fit, and nothing moves 
       if not tab.is_visible("Ask for a hint") { tab.click(css("#case-{answer.number} > button")) }
       tab.scroll_by("Ask for a hint", 0.0, tab.bounding_box("Ask for a hint").y - y)
       tab.hover("Ask for a hint")
-      if answer == :too_late {
-        missed = SavedGame { ..stored_game(tab), hints: stored_game(tab).hints + 1 }
-        tab.store(:local, "towns", json.encode(Shelf { games: [missed] }), is_heard: false)
-      }
+      if answer == :too_late { miss_a_hint(tab) }
 
       before = scrolled(tab)
       tab.click("Ask for a hint")

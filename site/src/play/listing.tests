@@ -1,7 +1,7 @@
+import ../helpers { norchester, own_past }
 import ../rules/game { Placement }
 import ./shelf { SavedGame }
 
-const norchester = Charter { scale: :village, number: 2 }
 const ashchester = Charter { scale: :town, number: 1 }
 
 const station = Placement { era: :victorian, square: 35, tile: :station }
@@ -14,7 +14,7 @@ fn lines(games: List<SavedGame>) -> List<Text> {
 test "the games are listed in the shelf's order" {
   games: List<SavedGame> = [
     SavedGame { charter: ashchester, moves: [gasworks] },
-    SavedGame { charter: norchester, moves: placements(found(norchester).town.past) },
+    SavedGame { charter: norchester, moves: own_past(norchester) },
   ]
 
   expect lines(games) == ["Ashchester 1/9", "Norchester 6/6"]
@@ -37,16 +37,13 @@ test "a move that breaks a rule counts for nothing" {
 test "a town that was saved twice is listed by its first game alone" {
   played = SavedGame { charter: norchester, moves: [station] }
   between = SavedGame { charter: ashchester, moves: [gasworks] }
-  finished = SavedGame { charter: norchester, moves: placements(found(norchester).town.past) }
+  finished = SavedGame { charter: norchester, moves: own_past(norchester) }
   expect lines([played, between, finished]) == ["Norchester 1/6", "Ashchester 1/9"]
   expect lines([SavedGame { charter: norchester }, played]) == []
 }
 
 test "a hard game's line goes by its digs, as far as its tiles bear them out" {
-  hard = SavedGame {
-    charter: Charter { ..norchester, is_hard: true },
-    moves: placements(found(norchester).town.past),
-  }
+  hard = SavedGame { charter: Charter { ..norchester, is_hard: true }, moves: own_past(norchester) }
 
   shown = [0, 2, 5, 6].flat_map(passed => listings(Shelf { games: [SavedGame { ..hard, passed }] }))
   expect shown.map(line => (line.explained, line.is_finished))

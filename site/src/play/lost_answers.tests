@@ -1,41 +1,37 @@
 // What the line beneath the map says when a move undoes an answer.
-import test_tabs { BrowserTab, css, open_tab, wait }
+import test_tabs { css, open_tab, wait }
 import ../helpers {
-  commentary, dig, drawn_on, lay, reach_the_beginning, settle_1700, settle_1880, square,
+  commentary, dig, drawn_on, lay, lift, reach_the_beginning, settle_1700, settle_1880, square,
   start_again, tally,
 }
 
 with test_tabs
 
-const norchester = "/?town=village-2"
 const advice = "Pick a tile, and lay it beneath something that it could have turned into."
 
-fn lift(tab: BrowserTab, date: Str, reference: Str) {
-  tab.click(date)
-  tab.press_in(square(reference), "delete")
-}
-
 test "lifting a cause names its oddity, and lifting a tile that explained nothing names none" {
-  tab = open_tab(norchester)
+  tab = open_tab("/?town=village-2")
   settle_1880(tab)
   tab.click("Lift the station")
   expect commentary(tab) == "You lifted the station from D5. Oddity 1 is a mystery again."
-  lift(tab, "1880", "C4")
+  tab.click("1880")
+  lift(tab, "C4")
   expect commentary(tab) == "You lifted the bog from C4."
 }
 
 test "an answer that goes back to the tray with an older tile is named" {
-  tab = open_tab(norchester)
+  tab = open_tab("/?town=village-2")
   settle_1880(tab)
   settle_1700(tab)
-  lift(tab, "1880", "C4")
+  tab.click("1880")
+  lift(tab, "C4")
   expect commentary(tab)
     == "You lifted the bog from C4. That sent 1 older tile back to the tray. Oddity 2 is a mystery again."
   expect tally(tab) == "2 of 6 explained"
 }
 
 test "a refused tile loses nothing, and one that replaces a cause names its oddity" {
-  tab = open_tab(norchester)
+  tab = open_tab("/?town=village-2")
   settle_1880(tab)
   dig(tab)
   lay(tab, "Pond", ["C4"])
@@ -46,12 +42,13 @@ test "a refused tile loses nothing, and one that replaces a cause names its oddi
 }
 
 test "Undo takes the sentence away, and after Redo it's the whole line" {
-  tab = open_tab(norchester)
+  tab = open_tab("/?town=village-2")
   settle_1880(tab)
   settle_1700(tab)
   dig(tab)
   lay(tab, "Ferry", ["F2"])
-  lift(tab, "1700", "F2")
+  tab.click("1700")
+  lift(tab, "F2")
   expect commentary(tab)
     == "You lifted the river from F2. That sent 1 older tile back to the tray. Oddities 3 and 4 are a mystery again."
   tab.click("Undo")
@@ -62,7 +59,7 @@ test "Undo takes the sentence away, and after Redo it's the whole line" {
 }
 
 test "starting again names no oddity, but redoing it does" {
-  tab = open_tab(norchester)
+  tab = open_tab("/?town=village-2")
   settle_1880(tab)
   settle_1700(tab)
   start_again(tab)
@@ -74,7 +71,7 @@ test "starting again names no oddity, but redoing it does" {
 }
 
 test "each Undo from a finished history names just what it loses" {
-  tab = open_tab(norchester)
+  tab = open_tab("/?town=village-2")
   tab.set_frame_rate(4)
   reach_the_beginning(tab)
   lay(tab, "Stone circle", ["B2"])
@@ -93,7 +90,7 @@ test "each Undo from a finished history names just what it loses" {
 }
 
 test "the sentence goes away as any remark does" {
-  tab = open_tab(norchester)
+  tab = open_tab("/?town=village-2")
   settle_1880(tab)
   tab.click(each("Lift the station", "Undo"))
   expect commentary(tab).ends_with("Oddity 1 is a mystery again.")
@@ -102,10 +99,11 @@ test "the sentence goes away as any remark does" {
 }
 
 test "an answer that's lost in another tab isn't named in this one" {
-  (tab, other) = (open_tab(norchester), open_tab(norchester))
+  (tab, other) = (open_tab("/?town=village-2"), open_tab("/?town=village-2"))
   settle_1880(tab)
   said = commentary(tab)
-  lift(other, "1880", "D5")
+  other.click("1880")
+  lift(other, "D5")
   expect commentary(other).ends_with("Oddity 1 is a mystery again.")
   expect commentary(tab) == said and tally(tab) == "0 of 6 explained"
 }

@@ -1,10 +1,11 @@
 // The list of saved games in Towns.
-import json
 import test_tabs { BrowserTab, css, open_blank_tab, open_tab }
-import ../founding/atlas { Charter, found }
-import ../helpers { dig, drawn_on, era_shown, lay, listed, open_with, settle_1880, square, tally }
-import ../rules/game { placements }
-import ./shelf { SavedGame, Shelf }
+import ../founding/atlas { Charter }
+import ../helpers {
+  ask_about, dig, drawn_on, era_shown, lay, lift, listed, miss_a_save, norchester, open_phone,
+  open_with, played_to, river_course, settle_1880, square, start_again, store_games, tally,
+}
+import ./shelf { SavedGame }
 
 with test_tabs
 
@@ -17,8 +18,8 @@ fn choose(tab: BrowserTab, slug: Str) {
   tab.click(line_of(slug))
 }
 
-const ashchester = "Ashchester, market town no. 1 1 of 9 explained"
-const norchester = "Norchester, village no. 2 1 of 6 explained"
+const ashchester_line = "Ashchester, market town no. 1 1 of 9 explained"
+const norchester_line = "Norchester, village no. 2 1 of 6 explained"
 
 // Plays in Norchester and then in Ashchester, and leaves a city open with nothing laid.
 fn play_two_towns() -> BrowserTab {
@@ -34,11 +35,12 @@ fn play_two_towns() -> BrowserTab {
 test "there's no list until a tile is laid, and then it has the open town" {
   tab = open_tab("/")
   dig(tab)
-  for target in [css("#case-1 > button"), "Ask for a hint", "Towns"] { tab.click(target) }
+  ask_about(tab, "1")
+  tab.click("Towns")
   expect tab.count(css(".saved-towns")) == 0
   tab.click("Close")
   tab.click(square("D5"))
-  expect listed(tab) == [norchester]
+  expect listed(tab) == [norchester_line]
   tab.click("Towns")
   expect tab.is_visible("Only the last 200 games are kept.")
 }
@@ -46,11 +48,11 @@ test "there's no list until a tile is laid, and then it has the open town" {
 test "the latest game is first, and choosing one opens it and changes no save" {
   tab = play_two_towns()
   saved = tab.stored(:local, "towns")
-  expect listed(tab) == [ashchester, norchester]
+  expect listed(tab) == [ashchester_line, norchester_line]
   choose(tab, "village-2")
   expect tab.count(css("dialog")) == 0 and tab.address().ends_with("?town=village-2")
   expect era_shown(tab) == "1700" and tally(tab) == "1 of 6 explained"
-  expect listed(tab) == [ashchester, norchester] and tab.stored(:local, "towns") == saved
+  expect listed(tab) == [ashchester_line, norchester_line] and tab.stored(:local, "towns") == saved
   tab.back()
   expect tally(tab) == "0 of 11 explained"
 }
@@ -58,7 +60,7 @@ test "the latest game is first, and choosing one opens it and changes no save" {
 test "a finished town says so, leaves the list when it's started again, and is back after Undo" {
   tab = play_two_towns()
   choose(tab, "village-2")
-  lay(tab, "River", helpers.river_course)
+  lay(tab, "River", river_course)
   lay(tab, "Pond", ["C4"])
   for (date, label, at) in [
     ("1300", "Ferry", "F2"), ("AD 900", "Ruin", "C3"), ("AD 200", "Heath", "B2"),
@@ -69,11 +71,11 @@ test "a finished town says so, leaves the list when it's started again, and is b
   }
 
   finished = "Norchester, village no. 2 Finished"
-  expect listed(tab) == [finished, ashchester]
-  for label in ["Towns", "Start this town again", "Lift them all"] { tab.click(label) }
-  expect listed(tab) == [ashchester]
+  expect listed(tab) == [finished, ashchester_line]
+  start_again(tab)
+  expect listed(tab) == [ashchester_line]
   tab.click("Undo")
-  expect listed(tab) == [finished, ashchester]
+  expect listed(tab) == [finished, ashchester_line]
 }
 
 test "choosing the open town closes the dialog, and costs no Undo" {
@@ -90,10 +92,10 @@ test "an open list follows another tab's moves" {
   tab.click("Towns")
   other = open_tab("/?town=village-2")
   lay(other, "Pond", ["C4"])
-  expect lines(tab) == ["Norchester, village no. 2 2 of 6 explained", ashchester]
+  expect lines(tab) == ["Norchester, village no. 2 2 of 6 explained", ashchester_line]
   other.visit("/?town=town-1")
   other.click("1880")
-  other.press_in(square("E3"), "delete")
+  lift(other, "E3")
   expect lines(tab) == ["Norchester, village no. 2 2 of 6 explained"]
 }
 
@@ -101,12 +103,9 @@ test "a tab that has missed another's moves lists them, and opens its games as t
   tab = open_tab("/?town=village-2")
   dig(tab)
   lay(tab, "Bog", ["C1"])
-  games = [Charter { scale: :town, number: 1 }, Charter { scale: :village, number: 2 }].map(
-    charter => SavedGame { charter, moves: placements(found(charter).town.past)[..2].list() }
-  )
-  saved = json.encode(Shelf { games })
-  tab.store(:local, "towns", saved, is_heard: false)
-  expect listed(tab) == [ashchester, norchester]
+  miss_a_save(tab, [played_to(Charter { scale: :town, number: 1 }, 2), played_to(norchester, 2)])
+  saved = tab.stored(:local, "towns")
+  expect listed(tab) == [ashchester_line, norchester_line]
 
   (slug, expected) = each(("town-1", "1 of 9 explained"), ("village-2", "1 of 6 explained"))
   choose(tab, slug)
@@ -126,7 +125,7 @@ test "a damaged game is listed as it opens" {
   expect saved.contains(good)
   damaged = saved.replace(good, bad)
   tab.store(:local, "towns", damaged)
-  expect listed(tab) == [ashchester, "Norchester, village no. 2 {expected}"]
+  expect listed(tab) == [ashchester_line, "Norchester, village no. 2 {expected}"]
   choose(tab, "village-2")
   expect tally(tab) == expected and tab.stored(:local, "towns") == damaged
 }
@@ -145,17 +144,14 @@ test "tiles that the browser wouldn't save are listed, as they're still in play"
   settle_1880(tab)
   tab.click("Towns")
   tab.click("City")
-  expect listed(tab) == [norchester]
+  expect listed(tab) == [norchester_line]
   choose(tab, "village-2")
   expect tally(tab) == "1 of 6 explained"
 }
 
 // Cities 1 to 200, each with the first few tiles of its own past.
 fn full_shelf() -> List<SavedGame> {
-  List.filled_by(200, at => {
-    charter = Charter { scale: :city, number: at + 1 }
-    SavedGame { charter, moves: placements(found(charter).town.past)[..3].list() }
-  })
+  List.filled_by(200, at => played_to(Charter { scale: :city, number: at + 1 }, 3))
 }
 
 test "the keys reach the dialog's other controls first, and then any of 200 games" {
@@ -185,10 +181,8 @@ test "the keys reach the dialog's other controls first, and then any of 200 game
 
 test "on a phone, 200 games leave the other controls on the screen, and the last can be tapped" {
   set_time_limit(2m)
-  tab = open_blank_tab()
-  tab.add_touch_screen()
-  tab.resize(360, 760)
-  tab.store(:local, "towns", json.encode(Shelf { games: full_shelf() }))
+  tab = open_phone(360, 760)
+  store_games(tab, full_shelf())
   tab.visit("/")
   tab.tap("Towns")
   for target in [

@@ -1,7 +1,7 @@
-import test_tabs { BrowserTab, css, open_blank_tab, open_tab, wait }
+import test_tabs { css, open_blank_tab, open_tab, wait }
 import ../helpers {
   commentary, dig, drawn_on, era_shown, lay, lay_any_tile, reach_the_beginning, settle_1880, square,
-  tally,
+  start_again, tally, tray_tile,
 }
 
 with test_tabs
@@ -80,7 +80,7 @@ test "a game that an earlier version saved opens in the same town, with all its 
 test "the page opens at the town that was played last" {
   tab = open_tab("/?town=village-11")
   dig(tab)
-  tab.click(helpers.tray_tile("Bog"))
+  tab.click(tray_tile("Bog"))
   tab.click(css(".square.fits:nth-child(1 of .fits)"))
   expect open_tab("/").has_text(css(".calendar"), "Holford")
 }
@@ -97,9 +97,7 @@ test "starting again asks first" {
   tab.click("Start this town again")
   tab.click("Cancel")
   expect tally(tab) == "1 of 6 explained"
-  tab.click("Towns")
-  tab.click("Start this town again")
-  tab.click("Lift them all")
+  start_again(tab)
   expect tally(tab) == "0 of 6 explained" and era_shown(tab) == "Today"
 }
 

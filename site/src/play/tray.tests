@@ -1,6 +1,6 @@
 import test_tabs { BrowserTab, css, open_tab }
 import ../founding/atlas { Charter, found }
-import ../helpers { counts, dig, era_shown, lay, open_with, tray_tile }
+import ../helpers { counts, dig, era_shown, lay, open_with, own_past, tray_tile }
 import ../rules/era { Era }
 import ../rules/game { placements }
 import ../rules/square { reference }
@@ -51,7 +51,7 @@ test "at 1280 by 800, a hard city is won by its own past, and no tray shrinks th
 test "nor does the fullest tray that there can be" {
   set_time_limit(2m)
   charter = Charter { scale: :city, number: 22, is_hard: true }
-  moves = placements(found(charter).town.past).filter(move => move.era.year > 1300)
+  moves = own_past(charter).filter(move => move.era.year > 1300)
   tab = open_with([SavedGame { charter, moves, passed: 2 }])
   tab.resize(1280, 800)
   tab.click("Today")

@@ -1,17 +1,17 @@
 // Plays in two tabs at once, and compares what each of them shows with the rules.
-import json
 import random
 import test_tabs { BrowserTab, css, open_tab }
 import ../founding/atlas { Charter, Scale, found }
 import ../helpers {
-  commentary, dig, drawn_on, era_shown, lay, named_as_lost, reach_the_beginning, settle_1880,
-  square, stored_game, tray_tile,
+  ask_about, changed_elsewhere, commentary, dig, drawn_on, era_shown, lay, lift, miss_a_hint,
+  miss_a_save, named_as_lost, norchester, open_with, played_to, reach_the_beginning, settle_1880,
+  square, start_again, store_games, stored_game, stored_shelf, tray_tile,
 }
 import ../rules/era { Era }
 import ../rules/game { Game, Placement, placements }
 import ../rules/square as squares { reference, square_count }
 import ../rules/trail
-import ./shelf { SavedGame, Shelf }
+import ./shelf { SavedGame }
 
 with test_tabs
 
@@ -33,7 +33,7 @@ test "a tab that was sent up a layer stays there when the deeper ones open again
   (tab, other) = (open_tab("/"), open_tab("/"))
   reach_the_beginning(tab)
   other.click("1700")
-  other.press_in(square("C4"), "delete")
+  lift(other, "C4")
   lay(tab, "Pond", ["C4"])
   expect era_shown(tab) == "1700"
 }
@@ -49,31 +49,24 @@ test "a layer of one town isn't left on show in another, where it's closed" {
   expect era_shown(tab) == "1880"
 }
 
-// Saves 14 of Norchester's tiles unheard, as happens to a tab that the browser has frozen.
-fn play_on_behind(tab: BrowserTab) {
-  charter = Charter { scale: :village, number: 2 }
-  moves = placements(found(charter).town.past)[..14].list()
-  shelf = Shelf { games: [SavedGame { charter, moves, hints: 3 }] }
-  tab.store(:local, "towns", json.encode(shelf), is_heard: false)
-}
+const nearly_finished = SavedGame { ..played_to(norchester, 14), hints: 3 }
 
 test "a tab that missed another's moves catches up, and doesn't save over them" {
   tab = open_tab("/")
   dig(tab)
-  play_on_behind(tab)
+  miss_a_save(tab, [nearly_finished])
   lay(tab, "Bog", ["C1"])
   expect tab.texts(css(".tally")) == ["5 of 6 explained"]
-  expect commentary(tab) == "Norchester was changed in another tab, so here it is as it stands now."
+  expect commentary(tab) == changed_elsewhere
   expect tab.is_disabled("Undo")
 }
 
 test "a move that's refused in a tab that missed a change names no oddity" {
   tab = open_tab("/")
   settle_1880(tab)
-  emptied = SavedGame { ..stored_game(tab), moves: [] }
-  tab.store(:local, "towns", json.encode(Shelf { games: [emptied] }), is_heard: false)
+  miss_a_save(tab, [SavedGame { ..stored_game(tab), moves: [] }])
   tab.click(each("Lift the station", "Undo"))
-  expect commentary(tab) == "Norchester was changed in another tab, so here it is as it stands now."
+  expect commentary(tab) == changed_elsewhere
 }
 
 type Saving = lay | lift | undo | redo | hint | start_again
@@ -81,13 +74,11 @@ type Saving = lay | lift | undo | redo | hint | start_again
 fn try_saving(tab: BrowserTab, saving: Saving) {
   match saving {
     :lay => lay(tab, "Station", ["B3"])
-    :lift => tab.press_in(square("C4"), "delete")
+    :lift => lift(tab, "C4")
     :undo => tab.click("Undo")
     :redo => tab.click("Redo")
-    :hint => for target in [css("#case-1 > button"), "Ask for a hint"] { tab.click(target) }
-    :start_again => for label in ["Towns", "Start this town again", "Lift them all"] {
-      tab.click(label)
-    }
+    :hint => ask_about(tab, "1")
+    :start_again => start_again(tab)
   }
 }
 
@@ -95,7 +86,7 @@ test "nothing that's done in a tab which missed some moves loses them, or their 
   tab = open_tab("/")
   settle_1880(tab)
   tab.click("Undo")
-  play_on_behind(tab)
+  miss_a_save(tab, [nearly_finished])
   before = stored_game(tab)
 
   try_saving(tab, each(Saving.all))
@@ -104,17 +95,11 @@ test "nothing that's done in a tab which missed some moves loses them, or their 
   expect tab.is_disabled("Undo") and tab.is_disabled("Redo")
 }
 
-fn take_hint_behind(tab: BrowserTab) {
-  game = stored_game(tab)
-  shelf = Shelf { games: [SavedGame { ..game, hints: game.hints + 1 }] }
-  tab.store(:local, "towns", json.encode(shelf), is_heard: false)
-}
-
 test "a Redo that's refused because of a missed hint can be tried again" {
   tab = open_tab("/")
   settle_1880(tab)
   tab.click("Undo")
-  take_hint_behind(tab)
+  miss_a_hint(tab)
   tab.click("Redo")
   tab.press("control+shift+z")
   expect drawn_on(tab, "D5") == "station"
@@ -124,7 +109,7 @@ test "whatever save is refused, Undo and Redo still lead where they did" {
   tab = open_tab("/")
   settle_1880(tab)
   tab.click("Undo")
-  take_hint_behind(tab)
+  miss_a_hint(tab)
   try_saving(tab, each(Saving.all))
   for (label, laid) in [("Redo", 2), ("Undo", 1), ("Undo", 0)] {
     tab.click(label)
@@ -184,13 +169,13 @@ fn lost_between(before: Game, after: Game) -> List<Int> {
 
 // What a third tab might save without moving this town's tiles: a hint here, and another town.
 fn save_something_else(tab: BrowserTab, charter: Charter) {
-  var shelf = json.decode<Shelf>(tab.stored(:local, "towns") else "")
+  var shelf = stored_shelf(tab)
   for town in [charter, Charter { ..charter, number: 5 }] {
     seen = shelf.game_for(town)
     expect shelf.update(seen, SavedGame { ..seen, hints: seen.hints + 1 })
   }
 
-  tab.store(:local, "towns", json.encode(shelf))
+  store_games(tab, shelf.games)
 }
 
 // The page starts with all but the last few tiles laid, so that the deep layers are in play.
@@ -203,9 +188,7 @@ test "two tabs show what the rules say, whatever is done in them" {
   moves = solution[..solution.size - 3].list()
   var game = Game.replay(town, moves)
 
-  first = open_tab("/")
-  first.store(:local, "towns", json.encode(Shelf { games: [SavedGame { charter, moves }] }))
-  first.visit("/")
+  first = open_with([SavedGame { charter, moves }])
   tabs = [first, open_tab("/")]
 
   // Only the tab that moved last has anything to undo.
@@ -231,7 +214,7 @@ test "two tabs show what the rules say, whatever is done in them" {
       :lift => {
         move = rng.choice(placements(game.history).filter(laid => laid.era == era)) else continue
         game.lift(era, move.square)
-        tab.press_in(square(reference(move.square)), "delete")
+        lift(tab, reference(move.square))
       }
       :undo => {
         if mover == is_second { game = earlier.pop() else game }
