@@ -39,15 +39,6 @@ test "a tile that doesn't fit is refused, and stays in the hand" {
   expect drawn_on(tab, "C4") == "bog"
 }
 
-test "a double click lays just one tile, and leaves it there" {
-  tab = open_tab("/")
-  settle_1880(tab)
-  dig(tab)
-  tab.click(tray_tile("River"))
-  tab.double_click(square("F1"))
-  expect drawn_on(tab, "F1") == "river" and tab.is_enabled("River, 6 left")
-}
-
 test "a misplaced tile can be lifted, and isn't then in the hand" {
   tab = open_tab("/")
   dig(tab)

@@ -87,6 +87,13 @@ test "choosing an oddity gives its evidence, and outlines its place" {
   expect tab.texts(css(".place")) == ["All along F1, F2, F3, G3, G4, G5, G6"]
 }
 
+test "an oddity with an older cause asks what was left of it" {
+  tab = open_tab("/")
+  dig(tab)
+  expect tab.texts(css(".lead")) == ["The cause is older. What was left by 1880?"]
+  expect tab.count(css("#case-2 .lead")) == 1
+}
+
 test "an oddity says when its tile has been laid somewhere else" {
   tab = open_tab("/")
   dig(tab)

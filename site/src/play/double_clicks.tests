@@ -1,11 +1,20 @@
-// The rest of a gesture that has already touched a square.
+// A double click or a held key, which is to act just once.
 import test_tabs { BrowserTab, css, open_tab, wait }
 import ../helpers {
-  commentary, dig, drawn_on, lay, lift, miss_a_save, norchester, open_with, played_to, settle_1880,
-  square, tray_tile,
+  commentary, counts, dig, drawn_on, era_shown, hard_norchester, lay, lift, miss_a_save, norchester,
+  open_with, played_to, settle_1880, square, tray_tile,
 }
 
 with test_tabs
+
+test "a double click lays just one tile, and leaves it there" {
+  tab = open_tab("/")
+  settle_1880(tab)
+  dig(tab)
+  tab.click(tray_tile("River"))
+  tab.double_click(square("F1"))
+  expect drawn_on(tab, "F1") == "river" and tab.is_enabled("River, 6 left")
+}
 
 test "a double click that replaces a tile leaves the word of what was lost" {
   tab = open_tab("/")
@@ -107,4 +116,15 @@ test "the second half doesn't go to a pin that lies over the square" {
   twice.double_click(square("C3"))
   expect drawn_on(twice, "C3") == "ruin"
   expect_the_same(once, twice)
+}
+
+test "a double click on Dig down doesn't go on to fail in the layer that it has just opened" {
+  tab = open_tab(hard_norchester)
+  tab.double_click(css(".dig"))
+  lay(tab, "Station", ["D5"])
+  lay(tab, "Bog", ["C4"])
+  tab.double_click(css(".dig"))
+  expect era_shown(tab) == "1700" and counts(tab) == "0 failed digs · 0 hints"
+  tab.press_in(css(".dig"), "enter")
+  expect counts(tab) == "1 failed dig · 0 hints"
 }

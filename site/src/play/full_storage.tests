@@ -1,4 +1,4 @@
-// Work that the browser had no room for, while another tab goes on saving.
+// Work that the browser had no room for, in one tab or while another goes on saving.
 import random { Rng }
 import test_tabs { BrowserTab, css, open_tab }
 import ../founding/atlas { Charter, found }
@@ -11,6 +11,30 @@ import ../rules/square as squares { reference }
 import ./shelf { SavedGame, Shelf, slug }
 
 with test_tabs
+
+test "the game goes on when the browser won't save it" {
+  tab = open_tab("/")
+  tab.set_storage_full(true)
+  settle_1880(tab)
+  expect drawn_on(tab, "C4") == "bog" and drawn_on(tab, "D5") == "station"
+  tab.click("Towns")
+  expect tab.has_text(css("dialog"), "This browser couldn't save your latest tiles.")
+}
+
+test "Towns says that the tiles are saved exactly when a reload would bring them all back" {
+  tab = open_tab("/")
+  dig(tab)
+  tab.set_storage_full(each(false, true))
+  lay(tab, "Bog", ["C4"])
+  tab.set_storage_full(each(false, true))
+  lay(tab, "Station", ["D5"])
+  tab.click("Towns")
+  is_promised = tab.has_text(css("dialog"), "Your tiles are saved")
+
+  tab.reload()
+  tab.click("1880")
+  expect is_promised == (tab.count(css(".square.laid")) == 2)
+}
 
 fn lay_an_unsaved_pond() -> BrowserTab {
   tab = open_tab("/?town=village-2")

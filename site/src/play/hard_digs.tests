@@ -39,17 +39,6 @@ test "a failed dig counts again once a tile has changed, even if it has changed 
   expect counts(tab) == "2 failed digs · 0 hints"
 }
 
-test "a double click doesn't go on to fail in the layer that it has just opened" {
-  tab = open_tab(hard_norchester)
-  tab.double_click(css(".dig"))
-  lay(tab, "Station", ["D5"])
-  lay(tab, "Bog", ["C4"])
-  tab.double_click(css(".dig"))
-  expect era_shown(tab) == "1700" and counts(tab) == "0 failed digs · 0 hints"
-  tab.press_in(css(".dig"), "enter")
-  expect counts(tab) == "1 failed dig · 0 hints"
-}
-
 test "only Finish plays the history, and the finale adds the failed digs" {
   tab = open_tab(hard_norchester)
   tab.set_frame_rate(4)

@@ -63,7 +63,8 @@ test "a move, a hint or an Undo in a tab that has missed a failed dig doesn't lo
 
 type Step = lay | mend | lift | dig | hint | undo | redo | start_again | reload
 
-// The ticket's rules, in its own terms. `deepest` is the deepest open layer.
+// The model follows the hard game's rules as README.md words them, and uses none of the page's
+// state. `deepest` is the deepest open layer.
 data Board { game: Game, deepest: Era }
 
 // What one tab remembers.
@@ -199,7 +200,7 @@ const steps: List<Step> = [
 ]
 
 // The town's own past is laid to begin with, but not dug, so that digs both pass and fail.
-test "two tabs follow the ticket's rules, whatever is done in them" {
+test "two tabs follow the hard game's rules, whatever is done in them" {
   set_time_limit(3m)
   charter = Charter { scale: each(Scale.all), number: 77, is_hard: true }
   var rng = random.new(Int(charter.scale))

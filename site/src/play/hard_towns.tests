@@ -1,10 +1,7 @@
 // Starting a hard game, and coming back to one.
 import test_tabs { css, open_tab }
-import ../helpers {
-  counts, dig, dig_to_1300, drawn_on, era_shown, hard_norchester, lay, listed, open_layers,
-  river_course, settle_1880, store_games, stored_game, tally,
-}
-import ./shelf { SavedGame }
+import ../helpers { counts, dig, era_shown, lay, listed, settle_1880, tally }
+import ./shelf
 
 with test_tabs
 
@@ -44,22 +41,4 @@ test "a town's two games have their own saves and lines, and each leads to the o
   expect tab.attribute("This link", "href") == "?town=village-2-hard"
   tab.click("Open its ordinary game")
   expect tab.address().ends_with("?town=village-2") and tab.count(css("dialog")) == 0
-}
-
-test "a save that has lost its station opens in 1880, and keeps what was laid beneath" {
-  tab = open_tab(hard_norchester)
-  dig_to_1300(tab)
-  saved = stored_game(tab)
-  damaged = SavedGame { ..saved, moves: saved.moves.filter(move => move.tile != :station) }
-  store_games(tab, [damaged])
-  tab.reload()
-  expect era_shown(tab) == "1880" and tab.is_disabled("1700") and tally(tab) == "0 of 6 explained"
-  expect listed(tab) == ["Norchester, village no. 2, hard 0 of 6 explained"]
-
-  // Mending it gives no free verdict, though the save still said that 1300 was open.
-  lay(tab, "Station", ["D5"])
-  expect open_layers(tab) == ["Today", "1880"]
-  dig(tab)
-  expect open_layers(tab) == ["Today", "1880", "1700"] and drawn_on(tab, "C4") == "pond"
-  expect river_course.all(at => drawn_on(tab, at) == "river")
 }

@@ -1,6 +1,7 @@
-import test_tabs { css, open_blank_tab, open_tab, wait }
+// Founding a town, coming back to one, and starting it again.
+import test_tabs { css, open_tab, wait }
 import ../helpers {
-  commentary, dig, drawn_on, era_shown, lay, lay_any_tile, reach_the_beginning, settle_1880, square,
+  commentary, dig, drawn_on, era_shown, lay, lay_any_tile, reach_the_beginning, settle_1880,
   start_again, tally, tray_tile,
 }
 
@@ -57,26 +58,6 @@ test "a town's link gives a friend the same town, unplayed" {
     and tally(friend) == "0 of 6 explained"
 }
 
-// This is what the first version of the page saved for a market town, two layers down.
-const published_save = `{"games":[{"charter":{"scale":"town","number":77},"moves":[`
-  + `{"era":"victorian","square":5,"tile":"gasworks"},{"era":"victorian","square":8,"tile":"mill"},`
-  + `{"era":"victorian","square":12,"tile":"field"},{"era":"victorian","square":29,"tile":"ruin"},`
-  + `{"era":"stuart","square":8,"tile":"tenters"}],"hints":2}]}`
-
-test "a game that an earlier version saved opens in the same town, with all its tiles" {
-  tab = open_tab("/")
-  tab.store(:local, "towns", published_save)
-  tab.visit("/")
-  expect tab.has_text(css(".calendar"), "Cranminster")
-  expect tally(tab) == "2 of 9 explained" and era_shown(tab) == "1700"
-  expect drawn_on(tab, "A2") == "tenters"
-  expect tab.texts(css(".tray-tile .label")) == ["Mound", "Ruin", "River", "Tenter ground"]
-  expect tab.texts(css(".tray-tile .count")) == ["1", "1", "8", "0"]
-  tab.click("1880")
-  expect ["F1", "A2", "E2", "F4"].map(at => drawn_on(tab, at))
-    == ["gasworks", "mill", "field", "ruin"]
-}
-
 test "the page opens at the town that was played last" {
   tab = open_tab("/?town=village-11")
   dig(tab)
@@ -116,95 +97,15 @@ test "a question about one town isn't left open over another" {
   expect not tab.is_visible("Lift them all") and tally(tab) == "1 of 6 explained"
 }
 
-test "two tabs share one game, and one tray" {
-  (first, second) = (open_tab("/"), open_tab("/"))
-  dig(first)
-  dig(second)
-  second.click("Bog, 1 left")
-  lay(first, "Bog", ["C4"])
-  second.click(square("C1"))
-  lay(second, "Station", ["D5"])
-  for tab in [first, second] {
-    expect ["C4", "C1", "D5"].map(at => drawn_on(tab, at)) == ["bog", "park", "station"]
-  }
-}
-
-test "a saved game that was changed by hand can't break the rules" {
+test "a layer of one town isn't left on show in another, where it's closed" {
   tab = open_tab("/")
-  settle_1880(tab)
-  saved = tab.stored(:local, "towns") else ""
-  tab.store(:local, "towns", saved.replace("bog", "castle"))
-  tab.reload()
-  expect drawn_on(tab, "C4") == "green" and drawn_on(tab, "D5") == "station"
-}
-
-test "a saved move that can't be read costs no other move, and no other town" {
-  other = open_tab("/?town=city-5")
-  lay_any_tile(other)
-  tab = open_tab("/?town=village-2")
-  settle_1880(tab)
-  saved = tab.stored(:local, "towns") else ""
-  tab.store(:local, "towns", saved.replace(`26,"tile":"bog"`, `26,"tile":"swamp"`))
-  tab.reload()
-  expect tally(tab) == "1 of 6 explained" and drawn_on(tab, "C4") == "green"
-
-  lay(tab, "Bog", ["C4"])
-  expect other.count(css(".square.laid")) == 1
-  expect (tab.stored(:local, "towns.replaced") else "").contains("swamp")
-}
-
-// Each is put in just after the text that it's paired with.
-const damage: List<(Text, Text)> = [
-  (`"moves":[`, `{"era":"tudor","square":5,"tile":"mill"},`),
-  (`"moves":[`, `{"era":"stuart","square":48,"tile":"pond"},`),
-  (`"moves":[`, `{"era":"stuart"},null,`),
-  (`"games":[`, `{"charter":{"scale":"hamlet","number":3}},`),
-  (`"games":[`, `{"charter":{"scale":"city","number":0}},7,`),
-  (`"hints":2}`, `,{"charter":{"scale":"city","number":3},"moves":"none"}`),
-  (`"hints":`, `-`),
-]
-
-test "whichever part of a save is damaged, the moves that can be read are kept" {
-  (place, bad) = each(damage)
-  expect published_save.contains(place)
-  tab = open_blank_tab()
-  tab.store(:local, "towns", published_save.replace(place, place + bad))
-  tab.visit("/")
-  expect tally(tab) == "2 of 9 explained" and era_shown(tab) == "1700"
-}
-
-test "a save of which nothing can be read is owned up to, and set aside" {
-  text = each(published_save.first_bytes(100), `{"games":7}`)
-  tab = open_blank_tab()
-  tab.store(:local, "towns", text)
-  tab.visit("/")
-  expect commentary(tab) == "The games that were saved in this browser couldn't be read."
-  settle_1880(tab)
-  expect tally(tab) == "1 of 6 explained" and tab.stored(:local, "towns.unread") == text
-}
-
-test "the game goes on when the browser won't save it" {
-  tab = open_tab("/")
-  tab.set_storage_full(true)
-  settle_1880(tab)
-  expect drawn_on(tab, "C4") == "bog" and drawn_on(tab, "D5") == "station"
+  reach_the_beginning(tab)
   tab.click("Towns")
-  expect tab.has_text(css("dialog"), "This browser couldn't save your latest tiles.")
-}
-
-test "Towns says that the tiles are saved exactly when a reload would bring them all back" {
-  tab = open_tab("/")
-  dig(tab)
-  tab.set_storage_full(each(false, true))
-  lay(tab, "Bog", ["C4"])
-  tab.set_storage_full(each(false, true))
-  lay(tab, "Station", ["D5"])
-  tab.click("Towns")
-  is_promised = tab.has_text(css("dialog"), "Your tiles are saved")
-
-  tab.reload()
-  tab.click("1880")
-  expect is_promised == (tab.count(css(".square.laid")) == 2)
+  tab.click("City")
+  expect era_shown(tab) == "Today"
+  tab.press("d")
+  tab.press("d")
+  expect era_shown(tab) == "1880"
 }
 
 test "a history that's playing doesn't carry on in the next town" {

@@ -15,6 +15,19 @@ import ./shelf { SavedGame }
 
 with test_tabs
 
+test "two tabs share one game, and one tray" {
+  (first, second) = (open_tab("/"), open_tab("/"))
+  dig(first)
+  dig(second)
+  second.click("Bog, 1 left")
+  lay(first, "Bog", ["C4"])
+  second.click(square("C1"))
+  lay(second, "Station", ["D5"])
+  for tab in [first, second] {
+    expect ["C4", "C1", "D5"].map(at => drawn_on(tab, at)) == ["bog", "park", "station"]
+  }
+}
+
 test "a layer that's closed from another tab isn't left on show" {
   (tab, other) = (open_tab("/"), open_tab("/"))
   reach_the_beginning(tab)
@@ -36,17 +49,6 @@ test "a tab that was sent up a layer stays there when the deeper ones open again
   lift(other, "C4")
   lay(tab, "Pond", ["C4"])
   expect era_shown(tab) == "1700"
-}
-
-test "a layer of one town isn't left on show in another, where it's closed" {
-  tab = open_tab("/")
-  reach_the_beginning(tab)
-  tab.click("Towns")
-  tab.click("City")
-  expect era_shown(tab) == "Today"
-  tab.press("d")
-  tab.press("d")
-  expect era_shown(tab) == "1880"
 }
 
 const nearly_finished = SavedGame { ..played_to(norchester, 14), hints: 3 }

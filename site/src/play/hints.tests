@@ -1,3 +1,4 @@
+// Hints in an ordinary game.
 import random
 import test_tabs { BrowserTab, css, open_tab }
 import ../founding/atlas { Charter }
@@ -9,13 +10,6 @@ import ../helpers {
 import ./shelf { SavedGame }
 
 with test_tabs
-
-test "an oddity with an older cause asks what was left of it" {
-  tab = open_tab("/")
-  dig(tab)
-  expect tab.texts(css(".lead")) == ["The cause is older. What was left by 1880?"]
-  expect tab.count(css("#case-2 .lead")) == 1
-}
 
 test "a hint names a tile and a square, and leaves the move to the player" {
   tab = open_tab("/")
