@@ -1,7 +1,7 @@
 // A failed dig in a layer that no tiles could pass.
 import test_tabs { open_tab }
 import ../founding/atlas { Charter, found }
-import ../helpers { commentary, counts, dig, era_shown, hard_norchester, lay, open_with }
+import ../helpers { ask_about, commentary, counts, dig, era_shown, hard_norchester, lay, open_with }
 import ../rules/era { Era }
 import ../rules/game { Game, placements }
 import ../rules/plain_search { plain_way }
@@ -28,6 +28,17 @@ test "a dig that no tiles could pass sends you up a layer, and so does its free 
   expect commentary(tab)
     == "The dig failed. Oddities 2, 3, 7, 9, 10 and 11 still need a tile in 1700."
   expect counts(tab) == "2 failed digs · 0 hints"
+}
+
+test "a hint in a dead end turns to the layer above, and doesn't call it one" {
+  tab = open_tab("/?town=city-18-hard")
+  dig(tab)
+  lay(tab, "Gasworks", ["D5"])
+  dig(tab)
+  expect era_shown(tab) == "1700"
+  ask_about(tab, "6")
+  expect commentary(tab) == "The archives show a ruin at A5 in 1880."
+  expect era_shown(tab) == "1880" and counts(tab) == "0 failed digs · 1 hint"
 }
 
 test "two trails that want one square are a dead end too" {

@@ -2,8 +2,8 @@ import random { Rng }
 import test_tabs { BrowserTab, css, open_tab, wait }
 import ../founding/atlas { Charter, TownNumber, found }
 import ../helpers {
-  changed_elsewhere, commentary, dig, drawn_on, lay, lift, miss_a_save, open_with, own_past,
-  river_course, settle_1880, square, stored_game, tally, tray_tile,
+  changed_elsewhere, commentary, dig, drawn_on, lay, lift, miss_a_save, open_phone, open_with,
+  own_past, river_course, settle_1880, square, stored_game, tally, tray_tile,
 }
 import ../rules/era { Era }
 import ../rules/game { Game, Placement, placements }
@@ -41,6 +41,10 @@ test "a tile that's let go off the map isn't laid" {
   expect drawn_on(tab, "C4") == "green" and tab.is_enabled("Bog, 1 left")
 }
 
+fn under_the_river(tab: BrowserTab) -> List<Str> {
+  river_course.filter(at => drawn_on(tab, at) == "river")
+}
+
 test "a river can be swept along its course, and stops when the button is let go" {
   tab = open_tab("/")
   settle_1880(tab)
@@ -51,7 +55,7 @@ test "a river can be swept along its course, and stops when the button is let go
   for at in river_course[1..5] { move_to(tab, square(at)) }
   tab.pointer_up()
   move_to(tab, square("G5"))
-  expect river_course.filter(at => drawn_on(tab, at) == "river") == ["F1", "F2", "F3", "G3", "G4"]
+  expect under_the_river(tab) == ["F1", "F2", "F3", "G3", "G4"]
   expect tab.is_enabled("River, 2 left")
 }
 
@@ -88,6 +92,48 @@ fn sweep(tab: BrowserTab, references: List<Text>) {
   tab.pointer_down()
   for at in references[1..] { tab.hover(square(at)) }
   tab.pointer_up()
+}
+
+test "Undo takes back a sweep one tile at a time" {
+  tab = open_tab("/?town=village-2")
+  settle_1880(tab)
+  dig(tab)
+  tab.click(tray_tile("River"))
+  sweep(tab, ["F1", "F2", "F3"])
+  tab.click("Undo")
+  expect under_the_river(tab) == ["F1", "F2"] and tab.is_enabled("River, 5 left")
+  tab.click("Undo")
+  expect under_the_river(tab) == ["F1"] and tab.is_enabled("River, 6 left")
+}
+
+fn slide_a_finger(tab: BrowserTab, targets: List<Text>) {
+  for at, target in targets {
+    box = tab.bounding_box(target)
+    (x, y) = (box.width / 2.0, box.height / 2.0)
+    if at == 0 { tab.finger_down(target, x, y) } else { tab.finger_move(target, x, y) }
+  }
+
+  tab.finger_up()
+}
+
+test "a finger neither carries a tile nor sweeps one, and lays it by tapping" {
+  set_time_limit(2m)
+  tab = open_phone(390, 844)
+  tab.set_reduced_motion(true)
+  tab.visit("/?town=village-2")
+  tab.tap("1880")
+  slide_a_finger(tab, [tray_tile("Bog"), square("C4")])
+  expect tab.count(css(".square.laid")) == 0 and tab.is_enabled("Bog, 1 left")
+
+  for target in [tray_tile("Bog"), square("C4"), tray_tile("Station"), square("D5"), "1700"] {
+    tab.tap(target)
+  }
+
+  tab.tap(tray_tile("River"))
+  slide_a_finger(tab, ["F1", "F2", "F3"].map(at => square(at)))
+  expect tab.is_enabled("River, 7 left")
+  for at in ["F1", "F2"] { tab.tap(square(at)) }
+  expect under_the_river(tab) == ["F1", "F2"] and tab.is_enabled("River, 5 left")
 }
 
 // A drag takes Chromium, where animation is slow.
@@ -238,7 +284,7 @@ test "a sweep ends where it finds that the town has changed, and leaves that in 
   expect commentary(tab) == changed_elsewhere
   expect drawn_on(tab, "C4") == "pond" and tab.is_enabled("River, 7 left")
   sweep(tab, ["F1", "F2", "F3"])
-  expect river_course.filter(at => drawn_on(tab, at) == "river") == ["F1", "F2", "F3"]
+  expect under_the_river(tab) == ["F1", "F2", "F3"]
 }
 
 const gatehouse = Placement { era: :medieval, square: 25, tile: :gate }

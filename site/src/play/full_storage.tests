@@ -3,8 +3,9 @@ import random { Rng }
 import test_tabs { BrowserTab, css, open_tab }
 import ../founding/atlas { Charter, found }
 import ../helpers {
-  changed_elsewhere, commentary, dig, drawn_on, lay, lift, listed, open_with, own_past,
-  river_course, settle_1880, square, stored_game, stored_shelf, tally,
+  ask_about, changed_elsewhere, commentary, counts, dig, drawn_on, era_shown, hard_norchester, lay,
+  lift, listed, open_with, own_past, river_course, settle_1880, square, stored_game, stored_shelf,
+  tally,
 }
 import ../rules/game { Placement }
 import ../rules/square as squares { reference }
@@ -34,6 +35,20 @@ test "Towns says that the tiles are saved exactly when a reload would bring them
   tab.reload()
   tab.click("1880")
   expect is_promised == (tab.count(css(".square.laid")) == 2)
+}
+
+test "a failed dig and a hint that there was no room for are saved with the next move" {
+  tab = open_tab(hard_norchester)
+  tab.click("1880")
+  tab.set_storage_full(true)
+  dig(tab)
+  ask_about(tab, "3")
+  expect tab.stored(:local, "towns") is none
+  tab.set_storage_full(false)
+  lay(tab, "Station", ["D5"])
+  tab.reload()
+  expect era_shown(tab) == "1880" and drawn_on(tab, "D5") == "station"
+  expect counts(tab) == "1 failed dig · 1 hint"
 }
 
 fn lay_an_unsaved_pond() -> BrowserTab {

@@ -39,6 +39,22 @@ test "a failed dig counts again once a tile has changed, even if it has changed 
   expect counts(tab) == "2 failed digs · 0 hints"
 }
 
+test "a failed dig counts again after a reload, and after a visit to the town's other game" {
+  tab = open_tab(hard_norchester)
+  tab.click("1880")
+  for _ in 0..2 { dig(tab) }
+  expect counts(tab) == "1 failed dig · 0 hints"
+  tab.reload()
+  tab.click("1880")
+  dig(tab)
+  expect counts(tab) == "2 failed digs · 0 hints"
+  for label in ["Towns", "Open its ordinary game"] { tab.click(label) }
+  tab.back()
+  tab.click("1880")
+  dig(tab)
+  expect counts(tab) == "3 failed digs · 0 hints"
+}
+
 test "only Finish plays the history, and the finale adds the failed digs" {
   tab = open_tab(hard_norchester)
   tab.set_frame_rate(4)
@@ -107,6 +123,22 @@ test "a change closes the layers beneath, rightly or wrongly, and Undo and Redo 
   expect tally(tab) == "3 of 6 explained" and counts(tab) == "1 failed dig · 0 hints"
   for _ in 0..2 { tab.click("Redo") }
   expect drawn_on(tab, "D5") == "station" and open_layers(tab) == ["Today", "1880"]
+}
+
+test "a tile that's lifted and laid again has to be dug past again, and that dig doesn't fail" {
+  tab = open_tab(hard_norchester)
+  reach_the_beginning(tab)
+  expect tab.is_enabled("1500 BC") and tally(tab) == "5 of 6 explained"
+  tab.click("AD 200")
+  lift(tab, "C3")
+  expect commentary(tab) == "You lifted the fort from C3. Oddity 5 is a mystery again."
+  expect tab.is_disabled("1500 BC") and tally(tab) == "4 of 6 explained"
+  lay(tab, "Fort", ["C3"])
+  expect commentary(tab) == "The fort was abandoned, and fell into a ruin."
+  expect tab.is_disabled("1500 BC") and tally(tab) == "4 of 6 explained"
+  dig(tab)
+  expect tab.is_enabled("1500 BC") and tally(tab) == "5 of 6 explained"
+  expect counts(tab) == "0 failed digs · 0 hints"
 }
 
 test "Undo closes a layer that was dug since its move, and Redo opens it again" {

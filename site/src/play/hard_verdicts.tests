@@ -92,6 +92,18 @@ test "taking back a right tile that no dig has passed names no oddity" {
   }
 }
 
+test "lifting a false tile looks just the same as lifting a true one" {
+  tab = open_tab(hard_norchester)
+  dig(tab)
+  before = verdicts(tab)
+  for (label, noun) in [("Meadow", "meadow"), ("Bog", "bog")] {
+    lay(tab, label, ["C1"])
+    tab.click("Lift the {noun}")
+    expect commentary(tab) == "You lifted the {noun} from C1." and verdicts(tab) == before
+    expect tab.attribute(css(".commentary p span"), "class") == "remark-plain"
+  }
+}
+
 test "in any era, the page looks the same with no tile, with each right one, and with them all" {
   set_time_limit(2m)
   charter = Charter { scale: :city, number: 4242, is_hard: true }

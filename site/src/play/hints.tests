@@ -73,6 +73,20 @@ test "a hint that's asked for three times counts once, and starting again keeps 
   expect tab.has_text(css(".finale"), "You explained its 6 oddities with 15 tiles and 1 hint.")
 }
 
+test "the same hint counts again after a reload, and after a visit to the town's other game" {
+  tab = open_tab("/?town=village-2")
+  tab.click("1880")
+  ask_about(tab, "2")
+  tab.reload()
+  tab.click("1880")
+  ask_about(tab, "2")
+  for label in ["Towns", "Open its hard game"] { tab.click(label) }
+  tab.back()
+  tab.click("1880")
+  ask_about(tab, "2")
+  expect stored_game(tab).hints == 3
+}
+
 // Lays the station where it explains nothing, or lifts it from there.
 fn move_the_station(tab: BrowserTab) {
   if drawn_on(tab, "B3") == "station" { return lift(tab, "B3") }
