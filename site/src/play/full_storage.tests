@@ -118,15 +118,39 @@ test "unsaved work is saved even if its game was cleared away to make room" {
   expect stored_game(tab).moves.map(move => move.tile) == [:bog, :station, :river, :pond]
 }
 
+const work_is_gone =
+  "Norchester was changed in another tab, so this tab's unsaved work on it is gone."
+
 test "a move in one town tells of the unsaved work that has given way in another" {
   tab = lay_an_unsaved_pond()
   for label in ["Towns", "Open its hard game", "1880"] { tab.click(label) }
   lay(open_tab("/?town=village-2"), "River", ["F1"])
   lay(tab, "Station", ["D5"])
   expect commentary(tab)
-    == "Norchester was changed in another tab, so this tab's unsaved work on it is gone. The station closed, and was pulled down for a supermarket."
+    == "{work_is_gone} The station closed, and was pulled down for a supermarket."
   tab.click("Bog, 1 left")
   expect commentary(tab).starts_with("Bog can turn into")
+}
+
+test "the notice of lost work outlasts a change of layer or town, and is worded for the open one" {
+  tab = lay_an_unsaved_pond()
+  lay(open_tab("/?town=village-2"), "River", ["F1"])
+  for label in ["Towns", "Open its hard game", "1880"] { tab.click(label) }
+  expect commentary(tab).starts_with("{work_is_gone} Pick a tile")
+  tab.back()
+  expect commentary(tab).starts_with("{changed_elsewhere} Pick a tile")
+  tab.click(square("A1"))
+  expect not commentary(tab).contains("another tab")
+}
+
+test "an open list in Towns follows another tab, though the game with unsaved work doesn't" {
+  tab = lay_an_unsaved_pond()
+  tab.click("Towns")
+  other = open_tab("/?town=village-2")
+  lay(other, "River", ["F1"])
+  expect tab.texts(css(".saved-towns a")) == ["Norchester, village no. 2 1 of 6 explained"]
+  tab.click("Close")
+  expect tally(tab) == "2 of 6 explained" and not commentary(tab).contains("another tab")
 }
 
 // The bog is laid in each, and stays, so that Towns always has a link to both.

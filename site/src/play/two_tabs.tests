@@ -71,6 +71,27 @@ test "a move that's refused in a tab that missed a change names no oddity" {
   expect commentary(tab) == changed_elsewhere
 }
 
+test "the word that a change was refused goes with its layer, as any remark does" {
+  tab = open_tab("/")
+  settle_1880(tab)
+  miss_a_hint(tab)
+  tab.click("Undo")
+  expect commentary(tab) == changed_elsewhere
+  tab.click("Today")
+  expect commentary(tab) == "D5: Supermarket."
+}
+
+test "a missed save of another town refuses no move, and costs no Undo" {
+  tab = open_tab("/")
+  settle_1880(tab)
+  miss_a_save(tab, [played_to(Charter { scale: :town, number: 1 }, 1), stored_game(tab)])
+  lift(tab, "C4")
+  for laid in [2, 1, 0] {
+    tab.click("Undo")
+    expect stored_game(tab).moves.size == laid and stored_shelf(tab).games.size == 2
+  }
+}
+
 type Saving = lay | lift | undo | redo | hint | start_again
 
 fn try_saving(tab: BrowserTab, saving: Saving) {
