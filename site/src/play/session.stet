@@ -57,6 +57,14 @@ var chosen_era = Era.today
 pub live era = trail.era_on_show(@chosen_era, @frontier)
 pub live tiles = @game.history.map(column => column.at(@era))
 
+// A layer can close under the player's choice, by a move here or in another tab. The choice then
+// goes up too, or the page would jump back down when that layer opened again.
+task leave_a_closed_layer {
+  run while @chosen_era != @era
+
+  @chosen_era = @era
+}
+
 // These are tried after every event in every page test.
 tested claim @game.town == @atlas.town and @atlas.charter == @saved.charter
 tested claim trail.frontier(@game) is not some(limit) or not @era.is_older_than(limit)
@@ -91,7 +99,6 @@ task forget_repeats {
 
 fn follow_other_tab() {
   if @saved.moves != @own_moves { @steps.clear() }
-  @chosen_era = @era
 }
 
 // Takes in any saves that this tab has missed.

@@ -1,7 +1,7 @@
 // Undo and Redo in an ordinary game.
 import test_tabs { open_tab, wait }
 import ../helpers {
-  dig, drawn_on, era_shown, lay, lay_any_tile, reach_the_beginning, settle_1700, settle_1880,
+  dig, drawn_on, era_shown, lay, lay_any_tile, lift, reach_the_beginning, settle_1700, settle_1880,
   start_again,
 }
 
@@ -72,4 +72,21 @@ test "tiles that were undone can be redone, though another town has been played 
   expect tab.is_enabled("Undo") and tab.is_enabled("Redo")
   tab.click("Redo")
   expect drawn_on(tab, "D5") == "station"
+}
+
+test "undoing a new start leaves no closed layer waiting to be jumped to" {
+  tab = open_tab("/")
+  settle_1880(tab)
+  dig(tab)
+  lay(tab, "River", ["F1"])
+  tab.click("1880")
+  for at in ["C4", "D5"] { lift(tab, at) }
+  start_again(tab)
+
+  // Only the river comes back, and its layer is closed.
+  tab.click("Undo")
+  expect era_shown(tab) == "1880"
+  lay(tab, "Bog", ["C4"])
+  lay(tab, "Station", ["D5"])
+  expect era_shown(tab) == "1880" and tab.is_enabled("1700")
 }
