@@ -9,15 +9,15 @@ import ./lettering
 import ./sheet { Plot, Sheet }
 import ./tile_art
 
-pub view Layer(atlas: Atlas, survey: Sheet, tiles: List<Tile>, era: Era) {
-  live river = course.river_path(survey.warp, tiles)
-  live wall = course.wall_path(survey.warp, tiles)
+pub view Layer(atlas: Atlas, sheet: Sheet, tiles: List<Tile>, era: Era) {
+  live river = course.river_path(sheet.warp, tiles)
+  live wall = course.wall_path(sheet.warp, tiles)
 
   <g class="layer layer-{era.name}" aria-hidden="true">
-    <clipPath id="sheet"><path d={survey.edge}/></clipPath>
-    <path class="paper" d={survey.edge}/>
+    <clipPath id="sheet"><path d={sheet.edge}/></clipPath>
+    <path class="paper" d={sheet.edge}/>
     <g clip-path="url(#sheet)">
-      for square, plot in survey.plots key square {
+      for square, plot in sheet.plots key square {
         <path
           class="plot shade-{square * square % 7 % 3} ground-{tile_art.ground(tiles[square]).name}"
           d={plot.outline}
@@ -25,12 +25,12 @@ pub view Layer(atlas: Atlas, survey: Sheet, tiles: List<Tile>, era: Era) {
       }
       <path class="river-bank" d={@river}/>
       <path class="river-water" d={@river}/>
-      <path class="boundary" d={survey.boundary}/>
-      <Streets survey={survey} era={era}/>
+      <path class="boundary" d={sheet.boundary}/>
+      <Streets sheet={sheet} era={era}/>
       <path class="wall-edge" d={@wall}/>
       <path class="wall-top" d={@wall}/>
     </g>
-    for square, plot in survey.plots key (square, tiles[square]) {
+    for square, plot in sheet.plots key (square, tiles[square]) {
       <g
         class="tile"
         data-square={reference(square)}
@@ -40,7 +40,7 @@ pub view Layer(atlas: Atlas, survey: Sheet, tiles: List<Tile>, era: Era) {
         <Things plot={plot} tile={tiles[square]}/>
       </g>
     }
-    <Names atlas={atlas} survey={survey} era={era}/>
+    <Names atlas={atlas} sheet={sheet} era={era}/>
   </g>
 }
 
@@ -51,11 +51,11 @@ pub view Things(plot: Plot, tile: Tile) {
 }
 
 // Streets that are still to come are traced in dots, so that the player can find their way.
-view Streets(survey: Sheet, era: Era) {
+view Streets(sheet: Sheet, era: Era) {
   live open =
-    survey.roads.filter(road => road.street.is_open_in(era)).sorted_by(road => road.street.is_main)
+    sheet.roads.filter(road => road.street.is_open_in(era)).sorted_by(road => road.street.is_main)
 
-  for at, road in survey.roads key at {
+  for at, road in sheet.roads key at {
     if era.is_older_than(road.street.first) and road.street.last == :today {
       <path class="street-to-come" d={road.path}/>
     }
@@ -70,20 +70,20 @@ view Streets(survey: Sheet, era: Era) {
   }
 }
 
-view Names(atlas: Atlas, survey: Sheet, era: Era) {
-  <Name survey={survey} at={lettering.high_street_label(atlas)} is_to_come={era == :beginning}>
+view Names(atlas: Atlas, sheet: Sheet, era: Era) {
+  <Name sheet={sheet} at={lettering.high_street_label(atlas)} is_to_come={era == :beginning}>
     {lettering.high_street}
   </Name>
   for site in atlas.plan.sites key site.story.cause {
     at = site.label else continue
-    <Name survey={survey} at={at} is_to_come={era.is_older_than(site.story.era())}>
+    <Name sheet={sheet} at={at} is_to_come={era.is_older_than(site.story.era())}>
       {site.story.name}
     </Name>
   }
 }
 
-view Name(survey: Sheet, at: Point, is_to_come: Bool, children: view()) {
-  <text class="street-name" class.to-come={is_to_come} transform={survey.warp.along(at)}>
+view Name(sheet: Sheet, at: Point, is_to_come: Bool, children: view()) {
+  <text class="street-name" class.to-come={is_to_come} transform={sheet.warp.along(at)}>
     children()
   </text>
 }

@@ -29,16 +29,16 @@ test "on a phone, street names are 10 pixels or more, on the screen, and clear o
 // A pin's radius is 15, and a name's letters reach 9 from its middle.
 test "in any town, each pin finds room, and stays on the paper" (charter: Charter) {
   atlas = found(charter)
-  survey = Sheet(atlas)
+  sheet = Sheet(atlas)
   pins = List.filled_by(atlas.plan.sites.size, at => {
-    shifted(survey.warp.spot(atlas.plan.sites[at].pin), survey.pin_shifts[at])
+    shifted(sheet.warp.spot(atlas.plan.sites[at].pin), sheet.pin_shifts[at])
   })
 
   for at, pin in pins {
     expect -26.0 < pin.x < 826.0 and -26.0 < pin.y < 626.0
     expect pins[..at].all(other => other.distance(pin) >= 24.0)
     for site in atlas.plan.sites {
-      letters = letters_of(survey.warp, site.story.name, site.label else continue)
+      letters = letters_of(sheet.warp, site.story.name, site.label else continue)
       expect letters.all(letter => letter.distance(pin) >= 24.0)
     }
   }

@@ -43,7 +43,7 @@ pub fn Sheet.new(atlas: Atlas) -> Sheet {
   Sheet {
     warp: bent,
     edge: bent.rectangle(Point { x: width / 2.0, y: height / 2.0 }, width, height),
-    plots: List.filled_by(square_count, square => survey(bent, square, lines)),
+    plots: List.filled_by(square_count, square => survey_plot(bent, square, lines)),
     roads: atlas.plan.streets.map(street => Road { street, path: bent.curve(street.route) }),
     boundary: bent.curve(boundary, stride: 1.0),
     pin_shifts: lettering.pin_shifts(atlas, bent),
@@ -59,7 +59,7 @@ fn boundary_route(atlas: Atlas) -> List<Point> {
 // How close a house or a tree may come to the middle of a street.
 const clearance = 18.0
 
-fn survey(bent: Warp, square: Square, lines: [Spot]) -> Plot {
+fn survey_plot(bent: Warp, square: Square, lines: [Spot]) -> Plot {
   (x, y) = (x_of(square), y_of(square))
   middle = bent.spot(middle_of(square))
   nearby = lines.filter(spot => spot.distance(middle) < 120.0)

@@ -2,7 +2,7 @@ import ../rules/game { Game, Placement, placements }
 import ../rules/hint { hint_for }
 import ../rules/oddity { Oddity }
 import ../rules/square { square_count }
-import ../rules/trail { can_carry_on, frontier, next_era }
+import ../rules/trail { can_carry_on, first_unsettled, next_era }
 
 test "a charter always gives the same town, and the next gives another" {
   charter = Charter { scale: :town, number: 7 }
@@ -22,11 +22,11 @@ test "a town starts with nothing explained, and its own past wins it" (charter: 
 
   // The calendar never stops a move that the town's own past needs.
   for move in placements(town.past) {
-    expect frontier(game) is some(limit) and not move.era.is_older_than(limit)
+    expect first_unsettled(game) is some(unsettled) and not move.era.is_older_than(unsettled)
     game.lay(move)
   }
 
-  expect frontier(game) is none and game.history == town.past
+  expect first_unsettled(game) is none and game.history == town.past
 }
 
 test "every story turns up in some town" {
@@ -67,18 +67,18 @@ test "hints lead out of any muddle" (charter: Charter, seed: u16) {
   blunder(edit game, edit rng)
 
   for _ in 0..200 {
-    limit = frontier(game) else break
-    waiting = game.town.oddities.filter(oddity => next_era(game, oddity) == limit)
-    for oddity in waiting { expect_tile_within_reach(game, oddity, limit) }
+    unsettled = first_unsettled(game) else break
+    waiting = game.town.oddities.filter(oddity => next_era(game, oddity) == unsettled)
+    for oddity in waiting { expect_tile_within_reach(game, oddity, unsettled) }
 
     hint =
       hint_for(game, rng.choice(waiting) else panic("nothing is waiting")) else panic("no hint")
-    expect not hint.placement().era.is_older_than(limit)
+    expect not hint.placement().era.is_older_than(unsettled)
     match hint {
       :lay(move) => game.lay(move)
       :lift(move) => game.lift(move.era, move.square)
     }
   }
 
-  expect frontier(game) is none
+  expect first_unsettled(game) is none
 }

@@ -18,8 +18,8 @@ pub spec fn can_carry_a_trail(town: Town, era: Era, tile: Tile) -> Bool {
   }
 }
 
-// The kinds that could be false in an era's tray.
-fn dead_ends(town: Town, era: Era) -> List<Tile> {
+// The kinds that no trail has a use for, and so could be false in an era's tray.
+fn useless_kinds(town: Town, era: Era) -> List<Tile> {
   claim every tile: Tile {
     result.has(tile)
       == (tile.stands_in(era)
@@ -77,10 +77,10 @@ pub fn harden(town: Town, edit rng: Rng) -> Town {
   var chosen = List<FalseTile>()
   for era in Era.all {
     // Each is judged by the true tiles alone. The step below shows that the others add nothing.
-    invariant are_dead_ends(chosen, town)
+    invariant are_useless(chosen, town)
 
     if era == :today { continue }
-    var kinds = dead_ends(town, era)
+    var kinds = useless_kinds(town, era)
     rng.shuffle(edit kinds)
     ranked = kinds.sorted_by(tile => not is_tempting(town, era, tile))
     for tile in ranked[..min(ranked.size, kinds_per_tray)] { chosen.push(FalseTile { era, tile }) }
@@ -98,7 +98,7 @@ pub fn harden(town: Town, edit rng: Rng) -> Town {
   hard
 }
 
-spec fn are_dead_ends(extras: [FalseTile], town: Town) -> Bool {
+spec fn are_useless(extras: [FalseTile], town: Town) -> Bool {
   every extra in extras {
     extra.tile.stands_in(extra.era)
       and town.stock(extra.era, extra.tile) == 0
@@ -109,7 +109,7 @@ spec fn are_dead_ends(extras: [FalseTile], town: Town) -> Bool {
 // A trail can go just where it could without the false tiles.
 proof fn no_trail_is_added(town: Town, hard: Town, oddity: Oddity, era: Era, tile: Tile) {
   require town.false_tiles.is_empty() and hard.past == town.past
-  require are_dead_ends(hard.false_tiles, town)
+  require are_useless(hard.false_tiles, town)
   require town.oddities.has(oddity) and not era.is_older_than(oddity.era)
   claim can_reach(hard, oddity, era, tile) == can_reach(town, oddity, era, tile)
   decreases era_count - era.depth()

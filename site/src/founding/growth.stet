@@ -84,7 +84,7 @@ fn choose_future(story: Story, trail_length: Int, edit rng: Rng) -> Column? {
 // One story's cause never turns into another's, which would be a false scent.
 const aftermaths = Tile.all.filter(tile => not all_stories.any(story => story.cause == tile))
 
-// Returns none if the square comes to a dead end.
+// Returns none if the square comes to a tile that can turn into nothing suitable.
 fn live_forward(story: Story, edit rng: Rng) -> Column? {
   var oldest_first: List<Tile> = [story.cause]
   var tile = story.cause

@@ -18,7 +18,7 @@ pub view Board() {
     role="group"
     aria-label="Map of {session.atlas.name}"
   >
-    <Layer atlas={session.atlas} survey={session.survey} tiles={session.tiles} era={session.era}/>
+    <Layer atlas={session.atlas} sheet={session.sheet} tiles={session.tiles} era={session.era}/>
     <Margins/>
     <Squares/>
     if session.is_complete {
@@ -38,7 +38,7 @@ view Margins() {
 }
 
 view Margin(x: F64, y: F64, children: view()) {
-  <text transform="translate({session.survey.warp.spot(Point { x, y }).text()})">children()</text>
+  <text transform="translate({session.sheet.warp.spot(Point { x, y }).text()})">children()</text>
 }
 
 // The Tab key stops at just one square, and the arrow keys move among them.
@@ -59,7 +59,7 @@ view Squares() {
   }
 
   <g on.keydown={move_cursor(event)}>
-    for square, plot in session.survey.plots key square {
+    for square, plot in session.sheet.plots key square {
       <SquareButton
         square={square}
         plot={plot}

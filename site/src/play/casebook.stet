@@ -134,7 +134,7 @@ pub view Places() {
   <g class="places" aria-hidden="true">
     for case in @cases if case.number == (@pointed_at else @chosen) {
       for square in case.site.place {
-        <path data-square={reference(square)} d={session.survey.plots[square].frame}/>
+        <path data-square={reference(square)} d={session.sheet.plots[square].frame}/>
       }
     }
   </g>
@@ -160,9 +160,9 @@ pub view Pins() {
 
 pub view Pin(site: Site, number: Int, ...g) {
   <g
-    class="pin shift-{session.survey.pin_shifts[number - 1].name}"
+    class="pin shift-{session.sheet.pin_shifts[number - 1].name}"
     role="presentation"
-    transform="translate({session.survey.warp.spot(site.pin).text()})"
+    transform="translate({session.sheet.warp.spot(site.pin).text()})"
     data-tip={session.atlas.tell(site.story.question)}
     ...
   >

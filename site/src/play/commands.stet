@@ -9,11 +9,11 @@ import ./session
 import ./towns
 import ./trays { Trays }
 
-type Order = undo | redo | dig | climb | put_down | open_trays | open_book | open_guide
+type Order = undo | redo | go_down | go_up | put_down | open_trays | open_book | open_guide
 
 pub const commands: List<Command<Order>> = [
-  Command { id: :dig, label: "Go down a layer", keys: "d" },
-  Command { id: :climb, label: "Go up a layer", keys: "u" },
+  Command { id: :go_down, label: "Go down a layer", keys: "d" },
+  Command { id: :go_up, label: "Go up a layer", keys: "u" },
   Command { id: :put_down, label: "Put the tile down", keys: "escape" },
   Command { id: :undo, label: "Undo", keys: "mod+z" },
   Command { id: :redo, label: "Redo", keys: "mod+shift+z" },
@@ -49,8 +49,8 @@ fn obey(order: Order) {
       hand.put_down()
       if order == :undo { session.undo_move() } else { session.redo_move() }
     }
-    :dig => hand.go_to(session.era.older() else return)
-    :climb => hand.go_to(session.era.newer() else return)
+    :go_down => hand.go_to(session.era.older() else return)
+    :go_up => hand.go_to(session.era.newer() else return)
     :put_down => hand.put_down()
     :open_trays => @are_trays_open = true
     :open_book => @is_book_open = true

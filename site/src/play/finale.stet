@@ -45,7 +45,7 @@ pub view Spotlights() {
       site = session.atlas.plan.sites[entry.number - 1]
       if site.oddity().extent() == :somewhere {
         for square in site.oddity().sites(session.game.history) {
-          <path data-square={reference(square)} d={session.survey.plots[square].frame}/>
+          <path data-square={reference(square)} d={session.sheet.plots[square].frame}/>
         }
       }
       <Pin site={site} number={entry.number} class="standing-{standing_of(entry)}"/>

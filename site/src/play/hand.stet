@@ -50,7 +50,8 @@ pub fn go_to(era: Era) {
 }
 
 // Whether Dig down would be judged here. Anywhere else, it only moves to a layer that's open.
-pub live is_dig_judged = session.is_hard and session.frontier == session.era
+pub live is_dig_judged =
+  session.is_hard and not session.is_complete and session.era == session.deepest_open
 
 pub fn dig_down() {
   older = session.era.older()
@@ -62,7 +63,7 @@ pub fn dig_down() {
 
 // Turns to the hint's era and square, and picks up its tile, but leaves the move to the player.
 pub fn take_hint(number: Int) {
-  reply = digging.reply(session.game, number, session.deepest)
+  reply = digging.reply(session.game, number, session.deepest_open)
   if not session.count_hint(reply) { return bring_into_view(none) }
   :step(step) = reply else return bring_into_view(none)
   playback.pause()

@@ -11,7 +11,7 @@ import ../rules/era { Era }
 import ../rules/game { Game, Placement, placements }
 import ../rules/plain_search { plain_way }
 import ../rules/square as squares { reference, square_count }
-import ../rules/trail { frontier, next_era }
+import ../rules/trail { first_unsettled, next_era }
 import ./shelf { SavedGame }
 
 with test_tabs
@@ -137,7 +137,7 @@ fn take_step(tab: BrowserTab, mover: Int, step: Step, edit model: Model, edit rn
       next = before.deepest.older() else return false
       tab.click(before.deepest.date)
       dig(tab)
-      passes = frontier(game) != before.deepest
+      passes = first_unsettled(game) != before.deepest
       if passes { model.board.deepest = next }
       if not passes and not memory.has_failed { model.failed_digs += 1 }
       model.tabs[mover].has_failed = not passes

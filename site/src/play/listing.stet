@@ -1,6 +1,6 @@
 // The saved games as Towns lists them.
 import ../founding/atlas { Atlas, Charter, found }
-import ../rules/digging { Passed, earned, has_passed, limit }
+import ../rules/digging { Passed, earned, first_unpassed, has_passed }
 import ../rules/era { Era }
 import ../rules/game { Game, placements }
 import ../rules/trail { past_eras }
@@ -29,13 +29,13 @@ fn listing(atlas: Atlas, game: Game, claimed: Passed) -> Listing? {
   }
 
   // A line says "Finished" exactly when the page would show the finale.
-  spec deepest = if atlas.charter.is_hard {
-    limit(earned(game, claimed))
+  spec era_in_play = if atlas.charter.is_hard {
+    first_unpassed(earned(game, claimed))
   } else {
-    trail.frontier(game)
+    trail.first_unsettled(game)
   }
 
-  claim if result is some(line) { line.is_finished == (deepest is none) }
+  claim if result is some(line) { line.is_finished == (era_in_play is none) }
 
   // A hard game's line tells no more than its digs have.
   claim if atlas.charter.is_hard and result is some(line) {

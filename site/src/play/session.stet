@@ -38,7 +38,7 @@ var last_played = @slot.value.games.first()?.charter else first_town
 live link = router.query("town")
 pub live charter = @link.map(text => read_slug(text) else @last_played) else @last_played
 pub live atlas = found(@charter)
-pub live survey = Sheet(@atlas)
+pub live sheet = Sheet(@atlas)
 
 // The game is always rebuilt from its moves, so nothing that's kept here can break a rule.
 pub live saved = (@backlog?.own else @slot.value).game_for(@charter)
@@ -48,13 +48,19 @@ pub live game = Game.replay(@atlas.town, @saved.moves)
 pub live is_hard = @charter.is_hard
 pub live passed: Passed = if @is_hard { digging.earned(@game, @saved.passed) } else { 0 }
 pub live progress = if @is_hard { @passed } else { trail.progress(@game) }
-pub live frontier = if @is_hard { digging.limit(@passed) } else { trail.frontier(@game) }
-pub live is_complete = @frontier is none
-pub live deepest = @frontier else :beginning
+
+live era_in_play = if @is_hard {
+  digging.first_unpassed(@passed)
+} else {
+  trail.first_unsettled(@game)
+}
+
+pub live is_complete = @era_in_play is none
+pub live deepest_open = @era_in_play else :beginning
 live answered = answers.answered(@game, @is_hard, @passed)
 
 var chosen_era = Era.today
-pub live era = trail.era_on_show(@chosen_era, @frontier)
+pub live era = trail.era_on_show(@chosen_era, @era_in_play)
 pub live tiles = @game.history.map(column => column.at(@era))
 
 // A layer can close under the player's choice, by a move here or in another tab. The choice then
@@ -67,7 +73,7 @@ task leave_a_closed_layer {
 
 // These are tried after every event in every page test.
 tested claim @game.town == @atlas.town and @atlas.charter == @saved.charter
-tested claim trail.frontier(@game) is not some(limit) or not @era.is_older_than(limit)
+tested claim trail.first_unsettled(@game) is not some(open) or not @era.is_older_than(open)
 
 // No deeper choice is left waiting, to change the layer by itself when it opens.
 tested claim @chosen_era == @era
@@ -123,7 +129,7 @@ task open_town {
 
   playback.pause()
   @steps.clear()
-  show_era(if @saved.moves.is_empty() or @is_complete { :today } else { @deepest })
+  show_era(if @saved.moves.is_empty() or @is_complete { :today } else { @deepest_open })
   if @link is some(text) and read_slug(text) is none {
     @last_remark = Remark {
       text: "That link doesn't name a town, so here is {@atlas.name}.",
@@ -143,7 +149,7 @@ task open_town {
 }
 
 pub fn turn_to(wanted: Era) {
-  if not wanted.is_older_than(@deepest) { @chosen_era = wanted }
+  if not wanted.is_older_than(@deepest_open) { @chosen_era = wanted }
 }
 
 pub fn show_era(wanted: Era) {
@@ -256,7 +262,7 @@ pub fn count_hint(reply: Reply) -> Bool {
 // Judges a hard game's deepest open layer, and returns whether it passed. The verdict is only given
 // once the dig has been saved, even if it's free, so a tab that has missed a change gets none.
 pub fn dig() -> Bool {
-  (layer, before) = (@deepest, @passed)
+  (layer, before) = (@deepest_open, @passed)
   if not save(@saved.after_dig(@game, @last_failed_dig == layer)) { return false }
   if @passed > before { return true }
 

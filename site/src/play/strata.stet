@@ -24,7 +24,7 @@ pub view Strata() {
 }
 
 view Stratum(era: Era) {
-  live is_buried = era.is_older_than(session.deepest)
+  live is_buried = era.is_older_than(session.deepest_open)
 
   <button
     class="plain stratum"

@@ -39,7 +39,7 @@ view DigButton() {
 
   <button
     class="primary dig"
-    disabled={session.era == session.deepest and not hand.is_dig_judged}
+    disabled={session.era == session.deepest_open and not hand.is_dig_judged}
     on.click={press(event)}
   >
     <Icon name={icons.shovel}/>
@@ -104,7 +104,7 @@ fn advice() -> Text {
     return "Choose an oddity to see its evidence, or a square to see what's there."
   }
 
-  if era != session.deepest {
+  if era != session.deepest_open {
     return "Every trail holds in {era.date}, so you can dig deeper."
   }
 

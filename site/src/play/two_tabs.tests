@@ -151,7 +151,7 @@ fn era_in(tab: BrowserTab) -> Era {
 }
 
 fn open_eras(game: Game) -> List<Era> {
-  Era.all.filter(era => not era.is_older_than(trail.frontier(game) else :beginning))
+  Era.all.filter(era => not era.is_older_than(trail.first_unsettled(game) else :beginning))
 }
 
 fn allowed_moves(game: Game, era: Era) -> List<Placement> {

@@ -1,5 +1,5 @@
 // The answers that a player has, and those that a move takes away.
-import ./digging { Passed, after_change, earned, has_passed, limit }
+import ./digging { Passed, after_change, earned, first_unpassed, has_passed }
 import ./era { Era }
 import ./game { Game }
 import ./trail { is_open }
@@ -48,7 +48,7 @@ pub proof fn a_loss_gives_no_verdict(
 ) {
   spec passed = earned(before, claimed)
 
-  require era != :today and is_open(era, limit(passed))
+  require era != :today and is_open(era, first_unpassed(passed))
   require has_same_layers_above(after, before, era) and 0 <= at < before.town.oddities.size
 
   spec oddity = before.town.oddities[at]

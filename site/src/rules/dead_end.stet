@@ -5,7 +5,7 @@ import ./game { Game, Placement, own_game }
 import ./oddity { Oddity }
 import ./square { Square, square_count }
 import ./tile { Tile }
-import ./trail { can_reach, frontier, is_on_track, is_open, next_era, promising_tiles }
+import ./trail { can_reach, first_unsettled, is_on_track, is_open, next_era, promising_tiles }
 import ./winning {
   follower_is_accepted, has_followed, has_same_layers_above, is_solved,
   only_upper_layers_open_an_era, real_trail_reaches,
@@ -13,9 +13,9 @@ import ./winning {
 
 // Whether a dig in this open era would fail however its tray were laid.
 pub fn is_dead_end(game: Game, era: Era) -> Bool {
-  claim if is_open(era, frontier(game)) {
+  claim if is_open(era, first_unsettled(game)) {
     result == every other: Game {
-      if has_same_layers_above(other, game, era) { frontier(other) == era }
+      if has_same_layers_above(other, game, era) { first_unsettled(other) == era }
     }
   }
 
@@ -23,8 +23,9 @@ pub fn is_dead_end(game: Game, era: Era) -> Bool {
   way = way_through(lifted, era, needs)
 
   prove every other: Game {
-    if is_open(era, frontier(game)) and has_same_layers_above(other, game, era) {
-      has_followed(lifted, other, era) and (frontier(other) != era) == are_met(needs, other, era)
+    if is_open(era, first_unsettled(game)) and has_same_layers_above(other, game, era) {
+      has_followed(lifted, other, era)
+        and (first_unsettled(other) != era) == are_met(needs, other, era)
     }
   } by {
     needs_decide_the_dig(game, other, era)
@@ -72,8 +73,8 @@ spec fn are_met(needs: [Need], game: Game, era: Era) -> Bool {
 
 // A dig passes exactly when every need is met.
 proof fn needs_decide_the_dig(game: Game, other: Game, era: Era) {
-  require has_same_layers_above(other, game, era) and is_open(era, frontier(game))
-  claim (frontier(other) != era) == are_met(needs_in(game, era), other, era)
+  require has_same_layers_above(other, game, era) and is_open(era, first_unsettled(game))
+  claim (first_unsettled(other) != era) == are_met(needs_in(game, era), other, era)
 
   only_upper_layers_open_an_era(game, other, era)
   prove every oddity in game.town.oddities {
@@ -83,12 +84,12 @@ proof fn needs_decide_the_dig(game: Game, other: Game, era: Era) {
     need_decides_the_oddity(other, oddity, era)
   }
 
-  prove (frontier(other) != era)
+  prove (first_unsettled(other) != era)
     == every oddity in game.town.oddities { next_era(other, oddity) != era }
 }
 
 proof fn need_decides_the_oddity(game: Game, oddity: Oddity, era: Era) {
-  require game.town.oddities.has(oddity) and is_open(era, frontier(game))
+  require game.town.oddities.has(oddity) and is_open(era, first_unsettled(game))
   claim (next_era(game, oddity) != era)
     == (era.is_older_than(oddity.era) or need_of(game, oddity, era).is_met(game, era))
 

@@ -30,7 +30,7 @@ test "a layer is a dead end exactly when a plain search finds no way, whatever i
 
       // Tiles that aren't needed change what the next layer has to lie beneath.
       more = muddled(game, era, edit rng)
-      if frontier(more) != era { game = more }
+      if first_unsettled(more) != era { game = more }
     }
   }
 

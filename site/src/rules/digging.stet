@@ -5,7 +5,7 @@ import ./game { Game }
 import ./hint { Hint, hint_for }
 import ./oddity { Oddity }
 import ./square { square_count }
-import ./trail { frontier, is_on_track, is_open, next_era, past_eras, progress }
+import ./trail { first_unsettled, is_on_track, is_open, next_era, past_eras, progress }
 import ./winning {
   a_hint_is_within_reach, every_town_can_be_won, has_same_layers_above, is_solved,
   only_upper_layers_open_an_era,
@@ -13,8 +13,9 @@ import ./winning {
 
 pub type Passed = Int where 0 <= it <= past_eras
 
-// The deepest open layer, or none once Finish has been passed.
-pub fn limit(passed: Passed) -> Era? {
+// The newest era that no dig has passed, or none once Finish has been passed. A hard game is open
+// down to there.
+pub fn first_unpassed(passed: Passed) -> Era? {
   claim (result is none) == (passed == past_eras)
   claim if result is some(era) { era.depth() == passed + 1 }
 
@@ -30,24 +31,24 @@ pub fn earned(game: Game, claimed: Passed) -> Passed {
 
 // No save opens a layer, or ends a game, that the ordinary rule wouldn't.
 pub proof fn only_earned_layers_open(game: Game, claimed: Passed, era: Era) {
-  spec deepest = limit(earned(game, claimed))
+  spec unpassed = first_unpassed(earned(game, claimed))
 
-  claim if is_open(era, deepest) { is_open(era, frontier(game)) }
-  claim if deepest is none { frontier(game) is none }
+  claim if is_open(era, unpassed) { is_open(era, first_unsettled(game)) }
+  claim if unpassed is none { first_unsettled(game) is none }
 
-  progress_follows_the_frontier(game, era)
+  progress_counts_the_open_layers(game, era)
 }
 
-proof fn progress_follows_the_frontier(game: Game, era: Era) {
-  claim is_open(era, frontier(game)) == (era.depth() <= progress(game) + 1)
-  claim (frontier(game) is none) == (progress(game) == past_eras)
+proof fn progress_counts_the_open_layers(game: Game, era: Era) {
+  claim is_open(era, first_unsettled(game)) == (era.depth() <= progress(game) + 1)
+  claim (first_unsettled(game) is none) == (progress(game) == past_eras)
 
   every_town_can_be_won(game)
 }
 
 // Whether a dig has passed an oddity's era, which is when it's shown as explained.
 pub fn has_passed(passed: Passed, oddity: Oddity) -> Bool {
-  claim result == (limit(passed) is not some(era) or era.is_older_than(oddity.era))
+  claim result == (first_unpassed(passed) is not some(era) or era.is_older_than(oddity.era))
 
   oddity.era.depth() <= passed
 }
@@ -62,7 +63,7 @@ pub proof fn what_is_shown_as_explained_is(game: Game, claimed: Passed) {
 pub fn after_change(passed: Passed, era: Era) -> Passed {
   require era != :today
   claim result <= passed
-  claim if is_open(era, limit(passed)) { limit(result) == era }
+  claim if is_open(era, first_unpassed(passed)) { first_unpassed(result) == era }
 
   min(passed, era.depth() - 1)
 }
@@ -84,21 +85,21 @@ pub fn wanting(game: Game, era: Era) -> List<Int> {
 // A dig passes exactly when it has no oddity to name, and so exactly when the ordinary rule would
 // open the next layer.
 pub proof fn a_failed_dig_names_an_oddity(game: Game, claimed: Passed, era: Era) {
-  require limit(earned(game, claimed)) == era
+  require first_unpassed(earned(game, claimed)) == era
 
   spec passes = progress(game) > earned(game, claimed)
-  claim passes == (frontier(game) != era)
+  claim passes == (first_unsettled(game) != era)
   claim passes == wanting(game, era).is_empty()
 
-  progress_follows_the_frontier(game, era)
+  progress_counts_the_open_layers(game, era)
 }
 
 // Whatever is laid or lifted in an open layer, right or wrong, the game is then open down to just
 // that layer. So the layers, the progress bar and the cards tell nothing of the new tiles.
 pub proof fn a_move_gives_no_verdict(before: Game, after: Game, claimed: Passed, era: Era) {
-  require era != :today and is_open(era, limit(earned(before, claimed)))
+  require era != :today and is_open(era, first_unpassed(earned(before, claimed)))
   require has_same_layers_above(after, before, era)
-  claim limit(earned(after, after_change(earned(before, claimed), era))) == era
+  claim first_unpassed(earned(after, after_change(earned(before, claimed), era))) == era
 
   only_earned_layers_open(before, claimed, era)
   only_upper_layers_open_an_era(before, after, era)
@@ -107,7 +108,9 @@ pub proof fn a_move_gives_no_verdict(before: Game, after: Game, claimed: Passed,
 // Someone who has laid a solution down to the deepest open layer never fails a dig. The town's own
 // past is one, with false tiles or without.
 pub proof fn a_solution_fails_no_dig(game: Game, solution: Game, claimed: Passed, era: Era) {
-  require is_solved(solution) and game.town == solution.town and limit(earned(game, claimed)) == era
+  require is_solved(solution)
+    and game.town == solution.town
+    and first_unpassed(earned(game, claimed)) == era
   require every square in 0..square_count {
     every other: Era {
       other.is_older_than(era) or game.at(other, square) == solution.at(other, square)
@@ -127,25 +130,25 @@ pub proof fn a_solution_fails_no_dig(game: Game, solution: Game, claimed: Passed
 pub type Reply = step(Hint) | holds(number: Int, era: Era)
 
 // An oddity only gets a step if it needs a tile in an open layer.
-pub fn reply(game: Game, number: Int, deepest: Era) -> Reply {
+pub fn reply(game: Game, number: Int, deepest_open: Era) -> Reply {
   require 1 <= number <= game.town.oddities.size
 
   spec asked = game.town.oddities[number - 1]
-  claim (result is :step(_)) == (next_era(game, asked) is some(era) and is_open(era, deepest))
+  claim (result is :step(_)) == (next_era(game, asked) is some(era) and is_open(era, deepest_open))
   claim match result {
     // A step is the usual hint, and gives away nothing of a closed layer.
-    :step(hint) => hint_for(game, asked) == hint and is_open(hint.placement().era, deepest)
+    :step(hint) => hint_for(game, asked) == hint and is_open(hint.placement().era, deepest_open)
     // A trail that's said to hold does.
     :holds(trail, era) => trail == number
-      and era == deepest
-      and (asked.is_explained(game.history) or is_on_track(game, asked, deepest))
+      and era == deepest_open
+      and (asked.is_explained(game.history) or is_on_track(game, asked, deepest_open))
   }
 
   oddity = game.town.oddities[number - 1]
-  if next_era(game, oddity) is some(era) and not era.is_older_than(deepest) {
+  if next_era(game, oddity) is some(era) and not era.is_older_than(deepest_open) {
     proof a_hint_is_within_reach(game, oddity, era)
     return :step(hint_for(game, oddity) else panic("an unexplained oddity has no hint"))
   }
 
-  :holds(number, deepest)
+  :holds(number, deepest_open)
 }

@@ -6,7 +6,8 @@ import ./samples {
 fn after(moves: [Placement]) -> Game { Game.replay(small_town(), moves) }
 
 test "each era that's passed opens the next, and the last ends the game" {
-  expect [0, 1, 5, 6].map(passed => limit(passed)) == [:victorian, :stuart, :beginning, none]
+  expect [0, 1, 5, 6].map(passed => first_unpassed(passed))
+    == [:victorian, :stuart, :beginning, none]
 }
 
 test "a save opens no more than it says, and no more than its tiles would pass" {

@@ -2,7 +2,7 @@
 import ./era { Era }
 import ./game { Game, Placement, placements }
 import ./square { Square }
-import ./trail { frontier, next_era }
+import ./trail { first_unsettled, next_era }
 
 // It leaves a square empty if it can, and doesn't plan ahead.
 pub fn plain_way(game: Game, era: Era) -> Game? {
@@ -16,7 +16,7 @@ pub fn plain_way(game: Game, era: Era) -> Game? {
 
 // Tries the first undecided square empty, and then with each tile of the tray.
 fn decide(game: Game, era: Era, undecided: [Square]) -> Game? {
-  square = undecided.first() else return if frontier(game) != era { game } else { none }
+  square = undecided.first() else return if first_unsettled(game) != era { game } else { none }
   rest = undecided[1..]
   var choices: List<Game> = [game]
   for tile in game.town.tray(era) {

@@ -94,12 +94,14 @@ pub fn can_carry_on(game: Game, oddity: Oddity, era: Era) -> Bool {
   })
 }
 
-pub spec fn is_open(era: Era, limit: Era?) -> Bool {
-  if limit is some(deepest) { era.year >= deepest.year }
+// Whether a game that's open down to `open_to` has this era open. With none, every era is.
+pub spec fn is_open(era: Era, open_to: Era?) -> Bool {
+  if open_to is some(last) { era.year >= last.year }
 }
 
-// The oldest era that the player may dig down to, or none once the history is complete.
-pub fn frontier(game: Game) -> Era? {
+// The newest era in which some oddity needs a tile, or none once the history is complete. An
+// ordinary game is open down to there.
+pub fn first_unsettled(game: Game) -> Era? {
   claim (result is none) == every oddity in game.town.oddities { oddity.is_explained(game.history) }
 
   // Nobody digs past the era of an oddity without explaining it.
@@ -120,17 +122,18 @@ pub fn frontier(game: Game) -> Era? {
 }
 
 // The era to show to someone who has chosen one, which may have closed since.
-pub fn era_on_show(chosen: Era, limit: Era?) -> Era {
-  claim is_open(result, limit)
-  claim if is_open(chosen, limit) { result == chosen } else { result == limit }
+pub fn era_on_show(chosen: Era, open_to: Era?) -> Era {
+  claim is_open(result, open_to)
+  claim if is_open(chosen, open_to) { result == chosen } else { result == open_to }
 
-  if limit is some(deepest) and chosen.is_older_than(deepest) { deepest } else { chosen }
+  if open_to is some(last) and chosen.is_older_than(last) { last } else { chosen }
 }
 
 // So nobody is shown a layer beneath an oddity that's still to be explained.
 pub proof fn no_oddity_is_passed_over(game: Game, chosen: Era) {
   claim every oddity in game.town.oddities {
-    oddity.is_explained(game.history) or era_on_show(chosen, frontier(game)).year >= oddity.era.year
+    oddity.is_explained(game.history)
+      or era_on_show(chosen, first_unsettled(game)).year >= oddity.era.year
   }
 }
 
@@ -141,10 +144,10 @@ pub fn progress(game: Game) -> Int {
   claim 0 <= result <= past_eras
   claim (result == past_eras)
     == every oddity in game.town.oddities { oddity.is_explained(game.history) }
-  claim if frontier(game) is some(era) {
+  claim if first_unsettled(game) is some(era) {
     result == Era.all.count(settled => settled != :today and era.is_older_than(settled))
   }
 
-  era = frontier(game) else return past_eras
+  era = first_unsettled(game) else return past_eras
   max(era.depth() - 1, 0)
 }

@@ -5,10 +5,10 @@ import ./samples {
 
 test "the calendar runs back as each era is settled" {
   var game = Game(small_town())
-  var seen = [(frontier(game), progress(game))].list()
+  var seen = [(first_unsettled(game), progress(game))].list()
   for move in [bog_move, mound_move, pond_move, castle_move] {
     game.lay(move)
-    seen.push((frontier(game), progress(game)))
+    seen.push((first_unsettled(game), progress(game)))
   }
 
   expect seen == [(:victorian, 0), (:victorian, 0), (:stuart, 1), (:medieval, 2), (none, 6)]

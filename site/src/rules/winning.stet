@@ -5,7 +5,7 @@ import ./game { Game, Placement, own_game }
 import ./hint { hint_for }
 import ./oddity { Oddity }
 import ./square { Square, square_count }
-import ./trail { can_reach, frontier, is_on_track, is_open, next_era, past_eras, progress }
+import ./trail { can_reach, first_unsettled, is_on_track, is_open, next_era, past_eras, progress }
 
 pub spec fn is_solved(game: Game) -> Bool {
   every oddity in game.town.oddities { oddity.is_explained(game.history) }
@@ -25,13 +25,13 @@ pub spec fn has_followed(game: Game, solution: Game, era: Era) -> Bool {
 // tile, and ends with a full progress bar.
 pub proof fn any_solution_wins(game: Game, solution: Game, era: Era) {
   require is_solved(solution) and has_followed(game, solution, era)
-  claim is_open(era, frontier(game))
+  claim is_open(era, first_unsettled(game))
   claim every square in 0..square_count {
     tile = solution.at(era, square)
     game.at(era, square) == tile or game.refusal(Placement { era, square, tile }) is none
   }
 
-  claim frontier(solution) is none and progress(solution) == past_eras
+  claim first_unsettled(solution) is none and progress(solution) == past_eras
 
   prove every oddity in game.town.oddities {
     oddity.is_explained(game.history) or every newer: Era {
@@ -54,7 +54,7 @@ pub proof fn any_solution_wins(game: Game, solution: Game, era: Era) {
 // Every town has a solution, which is its own past, and so the first layer is always open.
 pub proof fn every_town_can_be_won(game: Game) {
   claim is_solved(own_game(game.town))
-  claim is_open(:victorian, frontier(game))
+  claim is_open(:victorian, first_unsettled(game))
 
   prove every oddity in game.town.oddities {
     oddity.is_explained(game.history) or is_on_track(game, oddity, :today)
@@ -101,8 +101,8 @@ pub spec fn has_same_layers_above(game: Game, other: Game, era: Era) -> Bool {
 
 // No tile in an era, or beneath it, has any say in whether it's open.
 pub proof fn only_upper_layers_open_an_era(before: Game, after: Game, era: Era) {
-  require has_same_layers_above(after, before, era) and is_open(era, frontier(before))
-  claim is_open(era, frontier(after))
+  require has_same_layers_above(after, before, era) and is_open(era, first_unsettled(before))
+  claim is_open(era, first_unsettled(after))
 
   prove every oddity in after.town.oddities {
     oddity.is_explained(after.history) or every newer: Era {
