@@ -1,32 +1,27 @@
 // The list of oddities, and their pins on the map.
 import ../founding/plan { Site }
-import ../rules/digging
 import ../rules/oddity { Oddity }
 import ../rules/square { reference }
-import ../rules/trail { can_carry_on, next_era }
+import ../rules/trail { can_carry_on }
 import ./hand
 import ./session
 
 // How an oddity stands in the era that's showing. In a hard game, it's unjudged until a dig has
 // passed its era.
-type Standing = waiting | deeper | unjudged | explained
+type CaseStanding = waiting | deeper | unjudged | explained
 
-data Case { key number: Int, site: Site, standing: Standing }
+data Case { key number: Int, site: Site, standing: CaseStanding }
 
 live cases = List.filled_by(session.atlas.plan.sites.size, at => {
   site = session.atlas.plan.sites[at]
   Case { number: at + 1, site, standing: standing_of(site.oddity()) }
 })
 
-fn standing_of(oddity: Oddity) -> Standing {
-  if session.is_hard {
-    return if digging.has_passed(session.passed, oddity) { :explained } else { :unjudged }
-  }
-
-  match next_era(session.game, oddity) {
-    none => :explained
-    some(era) if era == session.era => :waiting
-    some(_) => :deeper
+fn standing_of(oddity: Oddity) -> CaseStanding {
+  match session.standing.verdict_on(oddity) {
+    :explained => :explained
+    :unjudged => :unjudged
+    :needs_a_tile(era) => if era == session.era { :waiting } else { :deeper }
   }
 }
 
@@ -58,7 +53,7 @@ pub view Casebook() {
         " · {session.saved.hints.with_noun("hint", "hints")}"
       </p>
     }
-    for standing in Standing.all {
+    for standing in CaseStanding.all {
       group = @cases.filter(case => case.standing == standing)
       if group.is_empty() { continue }
       <section class="cases-{standing.name}">
@@ -71,7 +66,7 @@ pub view Casebook() {
   </aside>
 }
 
-fn heading(standing: Standing) -> Text {
+fn heading(standing: CaseStanding) -> Text {
   match standing {
     :waiting => "Needs a tile in {session.era.date}"
     :deeper if session.era != :today => "The trail leads deeper"

@@ -3,7 +3,8 @@ import ../founding/atlas { Atlas, Charter, found }
 import ../rules/digging { Passed, earned, first_unpassed, has_passed }
 import ../rules/era { Era }
 import ../rules/game { Game, placements }
-import ../rules/trail { past_eras }
+import ../rules/standing { Standing }
+import ../rules/trail
 import ./shelf { Shelf }
 
 pub data Listing {
@@ -43,20 +44,13 @@ fn listing(atlas: Atlas, game: Game, claimed: Passed) -> Listing? {
   }
 
   if placements(game.history).is_empty() { return none }
-  oddities = game.town.oddities
-  (explained, is_finished) = if atlas.charter.is_hard {
-    passed = earned(game, claimed)
-    (oddities.count(oddity => has_passed(passed, oddity)), passed == past_eras)
-  } else {
-    count = oddities.count(oddity => oddity.is_explained(game.history))
-    (count, count == oddities.size)
-  }
-
+  standing = Standing(game, atlas.charter.is_hard, claimed)
+  answered = standing.answered()
   Listing {
     charter: atlas.charter,
     name: atlas.name,
-    explained,
-    oddities: oddities.size,
-    is_finished,
+    explained: answered.count(is_answered => is_answered),
+    oddities: answered.size,
+    is_finished: standing.is_finished(),
   }
 }

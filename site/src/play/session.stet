@@ -10,6 +10,7 @@ import ../rules/digging { Passed, Reply }
 import ../rules/era { Era }
 import ../rules/game { Game, Placement, placements }
 import ../rules/square { Square }
+import ../rules/standing { Standing }
 import ../rules/tile { Tile }
 import ../rules/trail
 import ./backlog { Backlog }
@@ -44,23 +45,13 @@ pub live sheet = Sheet(@atlas)
 pub live saved = (@backlog?.own else @slot.value).game_for(@charter)
 pub live game = Game.replay(@atlas.town, @saved.moves)
 
-// An ordinary game opens its layers as soon as its tiles allow, and a hard game waits for a dig.
 pub live is_hard = @charter.is_hard
-pub live passed: Passed = if @is_hard { digging.earned(@game, @saved.passed) } else { 0 }
-pub live progress = if @is_hard { @passed } else { trail.progress(@game) }
-
-live era_in_play = if @is_hard {
-  digging.first_unpassed(@passed)
-} else {
-  trail.first_unsettled(@game)
-}
-
-pub live is_complete = @era_in_play is none
-pub live deepest_open = @era_in_play else :beginning
-live answered = answers.answered(@game, @is_hard, @passed)
+pub live standing = Standing(@game, @is_hard, @saved.passed)
+pub live is_complete = @standing.is_finished()
+pub live deepest_open = @standing.deepest_open()
 
 var chosen_era = Era.today
-pub live era = trail.era_on_show(@chosen_era, @era_in_play)
+pub live era = trail.era_on_show(@chosen_era, @deepest_open)
 pub live tiles = @game.history.map(column => column.at(@era))
 
 // A layer can close under the player's choice, by a move here or in another tab. The choice then
@@ -81,7 +72,7 @@ tested claim @chosen_era == @era
 // What Undo brings back. The counts are left out, so that it can't lower them.
 data Position { moves: List<Placement> = [], passed: Passed = 0 }
 
-live position = Position { moves: @saved.moves, passed: @passed }
+live position = Position { moves: @saved.moves, passed: @standing.passed }
 
 var steps = undo.History<Position>.new()
 pub live can_undo = @steps.can_undo()
@@ -185,10 +176,10 @@ pub fn lift(square: Square) {
 fn keep(after: Game, changed: Era, said: Remark) -> ignorable Bool {
   next = Position {
     moves: placements(after.history),
-    passed: digging.after_change(@passed, changed),
+    passed: digging.after_change(@standing.passed, changed),
   }
 
-  had = @answered
+  had = @standing.answered()
   if not take_step(next) { return false }
   tell_of_move(said, had)
   true
@@ -196,7 +187,7 @@ fn keep(after: Game, changed: Era, said: Remark) -> ignorable Bool {
 
 // `had` is the answers that the player had just before the move.
 fn tell_of_move(said: Remark?, had: [Bool]) {
-  @last_remark = remark.with_losses(said, answers.lost(had, @answered))
+  @last_remark = remark.with_losses(said, answers.lost(had, @standing.answered()))
 }
 
 // Changes the moves in a way that can be undone. The steps only change once a save is accepted.
@@ -222,7 +213,7 @@ fn go_back_to(next: Position) -> Bool {
   changed = next.moves.filter(move => not @saved.moves.has(move))
     + @saved.moves.filter(move => not next.moves.has(move))
   @chosen_era = changed.min_by(move => move.era.depth())?.era else @era
-  had = @answered
+  had = @standing.answered()
   if not set_position(next) { return false }
   tell_of_move(none, had)
   true
@@ -262,9 +253,9 @@ pub fn count_hint(reply: Reply) -> Bool {
 // Judges a hard game's deepest open layer, and returns whether it passed. The verdict is only given
 // once the dig has been saved, even if it's free, so a tab that has missed a change gets none.
 pub fn dig() -> Bool {
-  (layer, before) = (@deepest_open, @passed)
+  (layer, before) = (@deepest_open, @standing.passed)
   if not save(@saved.after_dig(@game, @last_failed_dig == layer)) { return false }
-  if @passed > before { return true }
+  if @standing.passed > before { return true }
 
   @last_failed_dig = layer
   @last_remark =

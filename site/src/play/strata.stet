@@ -7,6 +7,8 @@ import ./hand
 import ./session
 
 pub view Strata() {
+  live progress = session.standing.progress()
+
   <nav class="strata" aria-label="Layers">
     <div
       class="depth"
@@ -14,10 +16,10 @@ pub view Strata() {
       aria-label="The way back to the beginning"
       aria-valuemin="0"
       aria-valuemax={past_eras}
-      aria-valuenow={session.progress}
-      aria-valuetext="{session.progress} of {past_eras} eras settled"
+      aria-valuenow={@progress}
+      aria-valuetext="{@progress} of {past_eras} eras settled"
     >
-      <div style.flex-basis="{session.progress * 100 / past_eras}%"></div>
+      <div style.flex-basis="{@progress * 100 / past_eras}%"></div>
     </div>
     for era in Era.all { <Stratum era={era}/> }
   </nav>

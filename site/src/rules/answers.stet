@@ -1,17 +1,10 @@
-// The answers that a player has, and those that a move takes away.
+// The answers that a move takes away.
 import ./digging { Passed, after_change, earned, first_unpassed, has_passed }
 import ./era { Era }
 import ./game { Game }
+import ./standing { Standing }
 import ./trail { is_open }
 import ./winning { has_same_layers_above }
-
-// Whether each oddity counts as explained, in the order of the cards. In a hard game that goes by
-// the digs, since anything that went by the tiles would be a free verdict.
-pub fn answered(game: Game, is_hard: Bool, passed: Passed) -> List<Bool> {
-  game.town.oddities.map(oddity => {
-    if is_hard { has_passed(passed, oddity) } else { oddity.is_explained(game.history) }
-  })
-}
 
 // The numbers on the cards of the oddities that were answered, and no longer are.
 pub fn lost(before: [Bool], after: [Bool]) -> List<Int> {
@@ -33,7 +26,8 @@ pub proof fn just_what_was_undone_is_lost(before: Game, after: Game, at: Int) {
   require after.town == before.town and 0 <= at < before.town.oddities.size
 
   spec oddity = before.town.oddities[at]
-  claim lost(answered(before, false, 0), answered(after, false, 0)).has(at + 1)
+  claim lost(Standing(before, false, 0).answered(), Standing(after, false, 0).answered())
+      .has(at + 1)
     == (oddity.is_explained(before.history) and not oddity.is_explained(after.history))
 }
 
@@ -52,8 +46,8 @@ pub proof fn a_loss_gives_no_verdict(
   require has_same_layers_above(after, before, era) and 0 <= at < before.town.oddities.size
 
   spec oddity = before.town.oddities[at]
-  spec left = answered(after, true, earned(after, after_change(passed, era)))
-  spec is_named = lost(answered(before, true, passed), left).has(at + 1)
+  spec left = Standing(after, true, after_change(passed, era)).answered()
+  spec is_named = lost(Standing(before, true, claimed).answered(), left).has(at + 1)
   claim is_named == (has_passed(passed, oddity) and oddity.era.year <= era.year)
   claim if is_named { oddity.is_explained(before.history) }
 
