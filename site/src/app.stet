@@ -8,10 +8,11 @@ import ./play/casebook { Casebook }
 import ./play/commands
 import ./play/drag
 import ./play/finale { Chronicle, Finale }
+import ./play/line { Commentary }
 import ./play/session
 import ./play/strata { Strata }
 import ./play/towns
-import ./play/tray { Commentary, Tray }
+import ./play/tray { Tray }
 
 view Page() {
   <div

@@ -4,6 +4,7 @@ import ../rules/era { Era }
 import ../rules/game { Placement }
 import ../rules/square { Square, reference }
 import ../rules/tile { Tile }
+import ./line
 import ./playback
 import ./session
 
@@ -31,12 +32,12 @@ pub fn look_away() {
 
 pub fn pick_up(tile: Tile) {
   @picked = tile
-  session.hush()
+  line.clear()
 }
 
 pub fn put_down() {
   @picked = none
-  session.hush()
+  line.clear()
 }
 
 pub fn toggle(tile: Tile) {

@@ -14,6 +14,7 @@ import ../rules/standing { Standing }
 import ../rules/tile { Tile }
 import ../rules/trail
 import ./backlog { Backlog }
+import ./line
 import ./playback
 import ./remark { Remark }
 import ./shelf { SavedGame, Shelf, read_shelf, read_slug, shelf_key, slug }
@@ -28,10 +29,6 @@ live slot =
 // save succeeds.
 pub var backlog: Backlog? = none
 pub live has_unsaved_work = @backlog is some(work) and not work.unsaved().is_empty()
-
-// The games whose unsaved work has given way to another tab's save. They're kept apart from the
-// remark, since they come to light in the course of some other move.
-pub var overtaken = List<Charter>()
 
 // This is read just once, so that a move in another tab doesn't change the town in this one.
 var last_played = @slot.value.games.first()?.charter else first_town
@@ -81,8 +78,6 @@ pub live can_redo = @steps.can_redo()
 // The moves that this tab last saved, which are where its steps lead back from.
 var own_moves = List<Placement>()
 
-pub var last_remark: Remark? = none
-
 // These can be repeated at no cost.
 var last_hint: Reply? = none
 var last_failed_dig: Era? = none
@@ -107,7 +102,7 @@ pub fn catch_up() {
 
 fn rejoin(work: Backlog) -> Backlog {
   stored = read_stored()
-  @overtaken.append(work.lost_to(stored))
+  line.tell_of_lost_work(work.lost_to(stored))
   Backlog { own: work.joined_with(stored), seen: stored }
 }
 
@@ -122,17 +117,17 @@ task open_town {
   @steps.clear()
   show_era(if @saved.moves.is_empty() or @is_complete { :today } else { @deepest_open })
   if @link is some(text) and read_slug(text) is none {
-    @last_remark = Remark {
+    line.say(Remark {
       text: "That link doesn't name a town, so here is {@atlas.name}.",
       tone: :refused,
-    }
+    })
   }
 
   if @slot.is_unreadable {
-    @last_remark = Remark {
+    line.say(Remark {
       text: "The games that were saved in this browser couldn't be read.",
       tone: :refused,
-    }
+    })
   }
 
   // Back and a reload find a game by its address, so that has to name the town.
@@ -145,7 +140,7 @@ pub fn turn_to(wanted: Era) {
 
 pub fn show_era(wanted: Era) {
   turn_to(wanted)
-  @last_remark = none
+  line.forget_remark()
 }
 
 // Returns false if the move breaks a rule, or the town turns out to have changed in another tab.
@@ -153,7 +148,7 @@ pub fn lay(move: Placement) -> Bool {
   before = @game
   var after = copy before
   after.lay(move) catch refusal {
-    @last_remark = remark.on_refusal(before, move, refusal)
+    line.say(remark.on_refusal(before, move, refusal))
     return false
   }
 
@@ -187,7 +182,7 @@ fn keep(after: Game, changed: Era, said: Remark) -> ignorable Bool {
 
 // `had` is the answers that the player had just before the move.
 fn tell_of_move(said: Remark?, had: [Bool]) {
-  @last_remark = remark.with_losses(said, answers.lost(had, @standing.answered()))
+  line.say(remark.with_losses(said, answers.lost(had, @standing.answered())))
 }
 
 // Changes the moves in a way that can be undone. The steps only change once a save is accepted.
@@ -232,12 +227,9 @@ fn save(changed: SavedGame) -> Bool {
   if @backlog is some(work) { @slot.set(rejoin(work).own) }
   is_accepted = @slot.change(it => it.update(seen, changed))
   @backlog = if @slot.has_failed { Backlog { own: @slot.value, seen: read_stored() } } else { none }
-  @overtaken.retain(other => other != changed.charter)
-  if is_accepted { return true }
-
-  follow_other_tab()
-  @last_remark = remark.on_other_tab(@atlas.name, is_open: true)
-  false
+  if not is_accepted { follow_other_tab() }
+  line.tell_of_save(changed.charter, is_accepted)
+  is_accepted
 }
 
 // Even a hint that costs nothing is saved, since that's how a tab finds that it has missed a move.
@@ -246,7 +238,7 @@ pub fn count_hint(reply: Reply) -> Bool {
   cost = if @last_hint == reply { 0 } else { 1 }
   if not save(SavedGame { ..@saved, hints: @saved.hints + cost }) { return false }
   @last_hint = reply
-  @last_remark = remark.on_hint(reply)
+  line.say(remark.on_hint(reply))
   true
 }
 
@@ -258,16 +250,10 @@ pub fn dig() -> Bool {
   if @standing.passed > before { return true }
 
   @last_failed_dig = layer
-  @last_remark =
-    remark.on_failed_dig(digging.wanting(@game, layer), layer, is_dead_end(@game, layer))
+  line.say(remark.on_failed_dig(digging.wanting(@game, layer), layer, is_dead_end(@game, layer)))
   false
 }
 
 pub fn start_again() {
   if take_step(Position {}) { show_era(:today) }
-}
-
-pub fn hush() {
-  @last_remark = none
-  @overtaken.clear()
 }
