@@ -1,6 +1,5 @@
 // The town that's open, the player's game in it, and the era that's showing.
 import router
-import storage
 import extra/undo
 import ../art/sheet { Sheet }
 import ../founding/atlas { Charter, found }
@@ -13,33 +12,22 @@ import ../rules/square { Square }
 import ../rules/standing { Standing }
 import ../rules/tile { Tile }
 import ../rules/trail
-import ./backlog { Backlog }
 import ./line
 import ./playback
 import ./remark { Remark }
-import ./shelf { SavedGame, Shelf, read_shelf, read_slug, shelf_key, slug }
+import ./saves
+import ./shelf { SavedGame, read_slug, slug }
 
 // The first town that anyone sees has the pond and the ferry, and a tile to lay in every era.
 const first_town = Charter { scale: :village, number: 2 }
 
-live slot =
-  storage.slot(shelf_key, Shelf {}, from_text: read_shelf, on.outside_change: follow_other_tab())
-
-// Once a save has failed, the slot takes in no other tab's saves. So this stands in for it until a
-// save succeeds.
-pub var backlog: Backlog? = none
-pub live has_unsaved_work = @backlog is some(work) and not work.unsaved().is_empty()
-
-// This is read just once, so that a move in another tab doesn't change the town in this one.
-var last_played = @slot.value.games.first()?.charter else first_town
-
 live link = router.query("town")
-pub live charter = @link.map(text => read_slug(text) else @last_played) else @last_played
+pub live charter = read_slug(@link else "") else saves.last_played else first_town
 pub live atlas = found(@charter)
 pub live sheet = Sheet(@atlas)
 
 // The game is always rebuilt from its moves, so nothing that's kept here can break a rule.
-pub live saved = (@backlog?.own else @slot.value).game_for(@charter)
+pub live saved = saves.game_for(@charter)
 pub live game = Game.replay(@atlas.town, @saved.moves)
 
 pub live is_hard = @charter.is_hard
@@ -78,6 +66,13 @@ pub live can_redo = @steps.can_redo()
 // The moves that this tab last saved, which are where its steps lead back from.
 var own_moves = List<Placement>()
 
+// Undo mustn't reach over another tab's move.
+task forget_overtaken_steps {
+  restart on @saved.moves
+
+  if @saved.moves != @own_moves { @steps.clear() }
+}
+
 // These can be repeated at no cost.
 var last_hint: Reply? = none
 var last_failed_dig: Era? = none
@@ -87,27 +82,6 @@ task forget_repeats {
 
   @last_hint = none
   @last_failed_dig = none
-}
-
-fn follow_other_tab() {
-  if @saved.moves != @own_moves { @steps.clear() }
-}
-
-// Takes in any saves that this tab has missed.
-pub fn catch_up() {
-  work = @backlog else return @slot.read_again()
-  @backlog = rejoin(work)
-  follow_other_tab()
-}
-
-fn rejoin(work: Backlog) -> Backlog {
-  stored = read_stored()
-  line.tell_of_lost_work(work.lost_to(stored))
-  Backlog { own: work.joined_with(stored), seen: stored }
-}
-
-fn read_stored() -> Shelf {
-  read_shelf(Storage.get(:local, shelf_key) else "") else Shelf {}
 }
 
 task open_town {
@@ -123,7 +97,7 @@ task open_town {
     })
   }
 
-  if @slot.is_unreadable {
+  if saves.is_unreadable {
     line.say(Remark {
       text: "The games that were saved in this browser couldn't be read.",
       tone: :refused,
@@ -215,28 +189,17 @@ fn go_back_to(next: Position) -> Bool {
 }
 
 fn set_position(next: Position) -> Bool {
-  if not save(SavedGame { ..@saved, moves: next.moves, passed: next.passed }) { return false }
+  if not saves.save(SavedGame { ..@saved, moves: next.moves, passed: next.passed }) { return false }
   @own_moves = next.moves
   if @is_complete { playback.start_over() } else { playback.pause() }
   true
-}
-
-// A tab that was frozen may have missed another's saves. Then this catches up, and returns false.
-fn save(changed: SavedGame) -> Bool {
-  seen = @saved
-  if @backlog is some(work) { @slot.set(rejoin(work).own) }
-  is_accepted = @slot.change(it => it.update(seen, changed))
-  @backlog = if @slot.has_failed { Backlog { own: @slot.value, seen: read_stored() } } else { none }
-  if not is_accepted { follow_other_tab() }
-  line.tell_of_save(changed.charter, is_accepted)
-  is_accepted
 }
 
 // Even a hint that costs nothing is saved, since that's how a tab finds that it has missed a move.
 // Then no hint is given, and this returns false.
 pub fn count_hint(reply: Reply) -> Bool {
   cost = if @last_hint == reply { 0 } else { 1 }
-  if not save(SavedGame { ..@saved, hints: @saved.hints + cost }) { return false }
+  if not saves.save(SavedGame { ..@saved, hints: @saved.hints + cost }) { return false }
   @last_hint = reply
   line.say(remark.on_hint(reply))
   true
@@ -246,7 +209,7 @@ pub fn count_hint(reply: Reply) -> Bool {
 // once the dig has been saved, even if it's free, so a tab that has missed a change gets none.
 pub fn dig() -> Bool {
   (layer, before) = (@deepest_open, @standing.passed)
-  if not save(@saved.after_dig(@game, @last_failed_dig == layer)) { return false }
+  if not saves.save(@saved.after_dig(@game, @last_failed_dig == layer)) { return false }
   if @standing.passed > before { return true }
 
   @last_failed_dig = layer

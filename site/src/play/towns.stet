@@ -1,13 +1,13 @@
 // The dialog for founding a town or going back to one, and for sharing or restarting this one.
 import router
-import storage
 import widgets/dialog
 import widgets/list_keys
 import ../founding/atlas { Charter, Scale, most_towns }
 import ./listing { Listing, listings }
 import ./paper { PaperDialog }
+import ./saves
 import ./session
-import ./shelf { Shelf, most_games, read_shelf, shelf_key, slug }
+import ./shelf { Shelf, most_games, slug }
 
 var is_open = false
 pub live has_dialog = @is_open or ask_to_start_again.running
@@ -22,7 +22,7 @@ fn found_town(scale: Scale, is_hard: Bool) {
 // A link to a game opens it as it stands, even in a tab that has missed its saves.
 fn follow_link() {
   @is_open = false
-  session.catch_up()
+  saves.catch_up()
 }
 
 action ask_to_start_again() {
@@ -77,7 +77,7 @@ view ThisTown() {
 
   <h3>"{session.atlas.name}, {designation(session.charter)}"</h3>
   <p>
-    if session.has_unsaved_work {
+    if saves.has_unsaved_work {
       "This browser couldn't save your latest tiles. "
     } else {
       "Your tiles are saved in this browser. "
@@ -101,13 +101,12 @@ const first_games = 12
 // This comes last in the dialog, so that however long it is, the other controls come first.
 view SavedTowns() {
   // The games are read afresh, since this tab may have missed another's saves.
-  live stored = storage.slot(shelf_key, Shelf {}, from_text: read_shelf)
-  live games = (session.backlog?.joined_with(@stored.value) else @stored.value).games
+  live latest = saves.latest()
 
   // Each line has to found its town, so the dialog is painted with the first few before the rest.
   var is_painted = false
-  live wanted = if @is_painted { @games.size } else { min(@games.size, first_games) }
-  live lines = listings(Shelf { games: @games[..@wanted] })
+  live wanted = if @is_painted { @latest.games.size } else { min(@latest.games.size, first_games) }
+  live lines = listings(Shelf { games: @latest.games[..@wanted] })
 
   task wait_for_paint {
     for _ in 0..2 { _ = await Window.next_frame() }
