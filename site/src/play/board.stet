@@ -8,6 +8,7 @@ import ./casebook { Pins, Places }
 import ./drag
 import ./finale { Spotlights }
 import ./hand
+import ./moves
 import ./session
 
 pub view Board() {
@@ -80,7 +81,7 @@ view SquareButton(square: Square, plot: Plot, has_cursor: Bool, on.arrive) {
     id="square-{reference(square)}"
     class="square"
     class.fits={@fits}
-    class.laid={session.liftable(square) is not none}
+    class.laid={moves.liftable(square) is not none}
     class.selected={hand.selected == square}
     role="button"
     tabindex={if has_cursor { 0 } else { -1 }}
@@ -93,8 +94,8 @@ view SquareButton(square: Square, plot: Plot, has_cursor: Bool, on.arrive) {
     on.pointerup={drag.release_on(square)}
     on.keydown.enter={if not event.repeat { hand.touch(square) }}
     on.keydown.space.prevent={if not event.repeat { hand.touch(square) }}
-    on.keydown.delete={if not event.repeat { session.lift(square) }}
-    on.keydown.backspace.prevent={if not event.repeat { session.lift(square) }}
+    on.keydown.delete={if not event.repeat { moves.lift(square) }}
+    on.keydown.backspace.prevent={if not event.repeat { moves.lift(square) }}
   >
     <path class="face" d={plot.outline}/>
     <path class="frame" d={plot.frame}/>

@@ -5,6 +5,7 @@ import ./book { Book }
 import ./drag
 import ./guide { Guide }
 import ./hand
+import ./moves
 import ./session
 import ./towns
 import ./trays { Trays }
@@ -47,7 +48,7 @@ fn obey(order: Order) {
   match order {
     :undo | :redo => {
       hand.put_down()
-      if order == :undo { session.undo_move() } else { session.redo_move() }
+      if order == :undo { moves.undo_move() } else { moves.redo_move() }
     }
     :go_down => hand.go_to(session.era.older() else return)
     :go_up => hand.go_to(session.era.newer() else return)
@@ -60,10 +61,10 @@ fn obey(order: Order) {
 
 pub view Toolbar() {
   <div class="toolbar">
-    <IconButton label="Undo" disabled={not session.can_undo} on.click={obey(:undo)}>
+    <IconButton label="Undo" disabled={not moves.can_undo} on.click={obey(:undo)}>
       <Icon name={icons.undo_2}/>
     </IconButton>
-    <IconButton label="Redo" disabled={not session.can_redo} on.click={obey(:redo)}>
+    <IconButton label="Redo" disabled={not moves.can_redo} on.click={obey(:redo)}>
       <Icon name={icons.redo_2}/>
     </IconButton>
     <button class="ghost" aria-label="Trays" on.click={obey(:open_trays)}>

@@ -5,6 +5,7 @@ import ../rules/game { Placement }
 import ../rules/square { Square, reference }
 import ../rules/tile { Tile }
 import ./line
+import ./moves
 import ./playback
 import ./session
 
@@ -102,7 +103,7 @@ pub fn touch(square: Square) -> ignorable Bool {
     return false
   }
 
-  is_laid = session.lay(Placement { era: session.era, square, tile })
+  is_laid = moves.lay(Placement { era: session.era, square, tile })
   @picked = @held
   is_laid
 }

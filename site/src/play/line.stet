@@ -5,6 +5,7 @@ import ../rules/change { predecessors, sentence, successors }
 import ../rules/square { Square, reference }
 import ../rules/tile { Tile }
 import ./hand
+import ./moves
 import ./playback
 import ./remark { Remark }
 import ./session
@@ -58,8 +59,8 @@ pub view Commentary() {
         {advice()}
       }
     </p>
-    if hand.selected is some(square) and session.liftable(square) is some(tile) {
-      <button class="small" on.click={session.lift(square)}>"Lift the {tile.noun()}"</button>
+    if hand.selected is some(square) and moves.liftable(square) is some(tile) {
+      <button class="small" on.click={moves.lift(square)}>"Lift the {tile.noun()}"</button>
     }
   </div>
 }

@@ -4,6 +4,7 @@ import widgets/dialog
 import widgets/list_keys
 import ../founding/atlas { Charter, Scale, most_towns }
 import ./listing { Listing, listings }
+import ./moves
 import ./paper { PaperDialog }
 import ./saves
 import ./session
@@ -31,7 +32,7 @@ action ask_to_start_again() {
   @is_open = false
   question = "Lift every tile in {session.atlas.name}?"
   if await dialog.confirm(question, accept: "Lift them all", is_destructive: true) {
-    session.start_again()
+    moves.start_again()
   }
 }
 
