@@ -3,7 +3,7 @@ import ../founding/plan { Site }
 import ../rules/oddity { Oddity }
 import ../rules/square { reference }
 import ../rules/trail { can_carry_on }
-import ./hand
+import ./hints
 import ./session
 
 // How an oddity stands in the era that's showing. In a hard game, it's unjudged until a dig has
@@ -100,7 +100,7 @@ view Card(case: Case) {
       <footer>
         <span class="place">{whereabouts(case.site)}</span>
         if case.standing is :waiting | :unjudged {
-          <button class="small" on.click={hand.take_hint(case.number)}>"Ask for a hint"</button>
+          <button class="small" on.click={hints.ask(case.number)}>"Ask for a hint"</button>
         }
       </footer>
     }

@@ -1,8 +1,7 @@
 // What the player is holding and looking at.
-import ../rules/digging
 import ../rules/era { Era }
 import ../rules/game { Placement }
-import ../rules/square { Square, reference }
+import ../rules/square { Square }
 import ../rules/tile { Tile }
 import ./line
 import ./moves
@@ -45,43 +44,16 @@ pub fn toggle(tile: Tile) {
   if @held == tile { put_down() } else { pick_up(tile) }
 }
 
+// Unlike the player's own choice of a tile or a square, this leaves the line as it is.
+pub fn point_at(square: Square, tile: Tile?) {
+  @selected = square
+  @picked = tile
+}
+
 pub fn go_to(era: Era) {
   @picked = none
   playback.pause()
   session.show_era(era)
-}
-
-// Whether Dig down would be judged here. Anywhere else, it only moves to a layer that's open.
-pub live is_dig_judged =
-  session.is_hard and not session.is_complete and session.era == session.deepest_open
-
-pub fn dig_down() {
-  older = session.era.older()
-  if @is_dig_judged and not session.dig() { return }
-  look_away()
-  go_to(older else :beginning)
-  if session.is_complete { playback.start_over() }
-}
-
-// Turns to the hint's era and square, and picks up its tile, but leaves the move to the player.
-pub fn take_hint(number: Int) {
-  reply = digging.reply(session.game, number, session.deepest_open)
-  if not session.count_hint(reply) { return bring_into_view(none) }
-  :step(step) = reply else return bring_into_view(none)
-  playback.pause()
-  session.turn_to(step.placement().era)
-  @selected = step.placement().square
-  @picked = if step is :lay(move) { move.tile } else { none }
-  bring_into_view(@selected)
-}
-
-// The cards can be a long way beneath the line. That goes last, so it wins if both don't fit.
-action bring_into_view(named: Square?) {
-  restart if running
-
-  await next_draw()
-  if named is some(square) { Window.scroll_into_view("square-{reference(square)}") }
-  Window.scroll_into_view("line")
 }
 
 pub fn can_lay_on(square: Square) -> Bool {

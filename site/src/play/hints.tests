@@ -1,4 +1,4 @@
-// Hints in an ordinary game.
+// Hints in an ordinary game. A hard game's are in hard_hints.tests.
 import random
 import test_tabs { BrowserTab, css, open_tab }
 import ../founding/atlas { Charter }

@@ -2,8 +2,6 @@
 import router
 import ../art/sheet { Sheet }
 import ../founding/atlas { Charter, found }
-import ../rules/dead_end { is_dead_end }
-import ../rules/digging { Reply }
 import ../rules/era { Era }
 import ../rules/game { Game }
 import ../rules/standing { Standing }
@@ -12,7 +10,7 @@ import ./line
 import ./playback
 import ./remark { Remark }
 import ./saves
-import ./shelf { SavedGame, read_slug, slug }
+import ./shelf { read_slug, slug }
 
 // The first town that anyone sees has the pond and the ferry, and a tile to lay in every era.
 const first_town = Charter { scale: :village, number: 2 }
@@ -50,17 +48,6 @@ tested claim trail.first_unsettled(@game) is not some(open) or not @era.is_older
 // No deeper choice is left waiting, to change the layer by itself when it opens.
 tested claim @chosen_era == @era
 
-// These can be repeated at no cost.
-var last_hint: Reply? = none
-var last_failed_dig: Era? = none
-
-task forget_repeats {
-  restart on @charter, @game.history
-
-  @last_hint = none
-  @last_failed_dig = none
-}
-
 task open_town {
   restart on @charter
 
@@ -90,26 +77,4 @@ pub fn turn_to(wanted: Era) { @chosen_era = wanted }
 pub fn show_era(wanted: Era) {
   turn_to(wanted)
   line.forget_remark()
-}
-
-// Even a hint that costs nothing is saved, since that's how a tab finds that it has missed a move.
-// Then no hint is given, and this returns false.
-pub fn count_hint(reply: Reply) -> Bool {
-  cost = if @last_hint == reply { 0 } else { 1 }
-  if not saves.save(SavedGame { ..@saved, hints: @saved.hints + cost }) { return false }
-  @last_hint = reply
-  line.say(remark.on_hint(reply))
-  true
-}
-
-// Judges a hard game's deepest open layer, and returns whether it passed. The verdict is only given
-// once the dig has been saved, even if it's free, so a tab that has missed a change gets none.
-pub fn dig() -> Bool {
-  (layer, before) = (@deepest_open, @standing.passed)
-  if not saves.save(@saved.after_dig(@game, @last_failed_dig == layer)) { return false }
-  if @standing.passed > before { return true }
-
-  @last_failed_dig = layer
-  line.say(remark.on_failed_dig(digging.wanting(@game, layer), layer, is_dead_end(@game, layer)))
-  false
 }

@@ -2,6 +2,7 @@
 import icons { Icon }
 import ../art/tile_art { Swatch }
 import ../rules/tile { Tile }
+import ./digs
 import ./drag
 import ./hand
 import ./session
@@ -22,19 +23,19 @@ pub view Tray() {
         for tile in @kinds { <TileButton tile={tile}/> }
       </div>
     }
-    if session.era != :beginning or hand.is_dig_judged { <DigButton/> }
+    if session.era != :beginning or digs.is_judged { <DigButton/> }
   </section>
 }
 
 view DigButton() {
   // The second half of a double click would land in the next layer, and be counted against that.
   fn press(event: PointerEvent) {
-    if not hand.is_dig_judged or event.click_count <= 1 { hand.dig_down() }
+    if not digs.is_judged or event.click_count <= 1 { digs.dig_down() }
   }
 
   <button
     class="primary dig"
-    disabled={session.era == session.deepest_open and not hand.is_dig_judged}
+    disabled={session.era == session.deepest_open and not digs.is_judged}
     on.click={press(event)}
   >
     <Icon name={icons.shovel}/>
