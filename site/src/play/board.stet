@@ -5,8 +5,8 @@ import ../art/tile_art { Swatch }
 import ../founding/outline { Point }
 import ../rules/square { Square, column_letters, map_rows, neighbor, reference }
 import ./casebook { Pins, Places }
-import ./drag
 import ./finale { Spotlights }
+import ./gestures
 import ./hand
 import ./moves
 import ./session
@@ -88,14 +88,14 @@ view SquareButton(square: Square, plot: Plot, has_cursor: Bool, on.arrive) {
     aria-label={if @fits { "{@name} (fits)" } else { @name }}
     data-tip="{@name}{@cover}"
     on.focus={on.arrive()}
-    on.click={drag.click_square(event, square)}
-    on.pointerdown={drag.press_square(event, square)}
-    on.pointerenter={drag.enter_square(event, square)}
-    on.pointerup={drag.release_on(square)}
-    on.keydown.enter={if not event.repeat { hand.touch(square) }}
-    on.keydown.space.prevent={if not event.repeat { hand.touch(square) }}
-    on.keydown.delete={if not event.repeat { moves.lift(square) }}
-    on.keydown.backspace.prevent={if not event.repeat { moves.lift(square) }}
+    on.click={gestures.click_square(event, square)}
+    on.pointerdown={gestures.press_square(event, square)}
+    on.pointerenter={gestures.enter_square(event, square)}
+    on.pointerup={gestures.release_on(square)}
+    on.keydown.enter={gestures.press_key(event, :touch, square)}
+    on.keydown.space.prevent={gestures.press_key(event, :touch, square)}
+    on.keydown.delete={gestures.press_key(event, :lift, square)}
+    on.keydown.backspace.prevent={gestures.press_key(event, :lift, square)}
   >
     <path class="face" d={plot.outline}/>
     <path class="frame" d={plot.frame}/>

@@ -66,16 +66,16 @@ pub fn can_sweep_over(square: Square) -> Bool {
   session.game.can_sweep(Placement { era: session.era, square, tile })
 }
 
-// Lays the tile that's held, or with an empty hand just looks at the square. Returns whether a tile
-// was laid.
-pub fn touch(square: Square) -> ignorable Bool {
+// Lays the tile that's held, or with an empty hand just looks at the square. Then there's no move,
+// and so no outcome.
+pub fn touch(square: Square) -> ignorable moves.Outcome? {
   @selected = square
   tile = @held else {
     put_down()
-    return false
+    return none
   }
 
-  is_laid = moves.lay(Placement { era: session.era, square, tile })
+  outcome = moves.lay(Placement { era: session.era, square, tile })
   @picked = @held
-  is_laid
+  outcome
 }

@@ -38,13 +38,14 @@ task forget_steps_after_another_tabs_move {
   if session.saved.moves != @own_moves { @steps.clear() }
 }
 
-// Returns false if the move breaks a rule, or the town turns out to have changed in another tab.
-pub fn lay(move: Placement) -> Bool {
+pub type Outcome = made | against_the_rules | changed_elsewhere
+
+pub fn lay(move: Placement) -> Outcome {
   before = session.game
   var after = copy before
   after.lay(move) catch refusal {
     line.say(remark.on_refusal(before, move, refusal))
-    return false
+    return :against_the_rules
   }
 
   change_layer(move.era, after, remark.on_laying(session.atlas, before, after, move))
@@ -64,13 +65,17 @@ pub fn lift(square: Square) {
 }
 
 // Ends a lay or a lift, which has changed a tile in `era` to make the game `after`.
-fn change_layer(era: Era, after: Game, said: Remark) -> ignorable Bool {
+fn change_layer(era: Era, after: Game, said: Remark) -> ignorable Outcome {
   (earlier, had) = (@position, session.standing.answered())
-  passed = digging.after_change(earlier.passed, era)
-  if not save_position(Position { moves: placements(after.history), passed }) { return false }
+  next = Position {
+    moves: placements(after.history),
+    passed: digging.after_change(earlier.passed, era),
+  }
+
+  if not save_position(next) { return :changed_elsewhere }
   @steps.record(earlier)
   tell_of_move(said, had)
-  true
+  :made
 }
 
 pub fn start_again() {

@@ -3,7 +3,7 @@ import icons { Icon }
 import ../art/tile_art { Swatch }
 import ../rules/tile { Tile }
 import ./digs
-import ./drag
+import ./gestures
 import ./hand
 import ./session
 
@@ -28,15 +28,10 @@ pub view Tray() {
 }
 
 view DigButton() {
-  // The second half of a double click would land in the next layer, and be counted against that.
-  fn press(event: PointerEvent) {
-    if not digs.is_judged or event.click_count <= 1 { digs.dig_down() }
-  }
-
   <button
     class="primary dig"
     disabled={session.era == session.deepest_open and not digs.is_judged}
-    on.click={press(event)}
+    on.click={gestures.click_dig(event)}
   >
     <Icon name={icons.shovel}/>
     if session.era.older() is some(older) { "Dig down to {older.date}" } else { "Finish" }
@@ -52,7 +47,7 @@ view TileButton(tile: Tile) {
     aria-pressed={hand.held == tile}
     disabled={@left == 0}
     on.click={hand.toggle(tile)}
-    on.pointerdown={drag.press_tile(event, tile)}
+    on.pointerdown={gestures.press_tile(event, tile)}
   >
     <Swatch tile={tile}/>
     <span class="count">"{@left}"</span>
