@@ -6,6 +6,7 @@ import ./drag
 import ./guide { Guide }
 import ./hand
 import ./moves
+import ./paper
 import ./session
 import ./towns
 import ./trays { Trays }
@@ -27,7 +28,6 @@ var listener = shortcuts.Listener()
 var are_trays_open = false
 var is_book_open = false
 var is_guide_open = false
-live has_dialog = @are_trays_open or @is_book_open or @is_guide_open or towns.has_dialog
 
 pub fn press(event: KeyEvent) {
   if @listener.press(event, commands) is some(order) { obey(order) }
@@ -35,7 +35,7 @@ pub fn press(event: KeyEvent) {
 
 // A tooltip keeps Escape from `press`, and one shows over any square that a tile is aimed at.
 task put_down_on_escape {
-  run while hand.held is not none and not @has_dialog
+  run while hand.held is not none and not paper.has_dialog
 
   loop {
     await Window.wait_for_key("Escape")

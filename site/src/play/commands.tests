@@ -58,4 +58,11 @@ test "in a dialog, Escape closes that, and leaves the tile in the hand" {
     tab.press("escape")
     expect tab.count(css("dialog")) == 0 and tab.attribute("Bog, 1 left", "aria-pressed") == "true"
   }
+
+  // None of them is still counted as open, which would leave this Escape to the tooltip.
+  tab.hover(square("C4"))
+  wait(1s)
+  expect tab.is_visible(css(".tip"))
+  tab.press("escape")
+  expect tab.attribute("Bog, 1 left", "aria-pressed") == "false"
 }

@@ -1,8 +1,18 @@
-// The frame that the page's dialogs share.
+// The frame that the page's dialogs share, and its yes-or-no questions. Each counts itself as open,
+// so nothing else has to list them.
 import icons { Icon }
 import widgets/dialog
 
+var open_dialogs = 0
+pub live has_dialog = @open_dialogs > 0
+
 pub view PaperDialog(title: Str, on.close, children: view()) {
+  task count_as_open {
+    @open_dialogs += 1
+    on_exit(() => @open_dialogs -= 1)
+    await until false
+  }
+
   <dialog.Dialog class="paper-dialog light" aria-label={title} on.close={on.close()}>
     <header>
       <h2>{title}</h2>
@@ -12,4 +22,11 @@ pub view PaperDialog(title: Str, on.close, children: view()) {
     </header>
     children()
   </dialog.Dialog>
+}
+
+// Asks before something is thrown away.
+pub fn confirm(question: Str, accept: Str) -> Bool {
+  @open_dialogs += 1
+  on_exit(() => @open_dialogs -= 1)
+  await dialog.confirm(question, accept: accept, is_destructive: true)
 }

@@ -1,6 +1,5 @@
 // The dialog for founding a town or going back to one, and for sharing or restarting this one.
 import router
-import widgets/dialog
 import widgets/list_keys
 import ../founding/atlas { Charter, Scale, most_towns }
 import ./listing { Listing, listings }
@@ -11,7 +10,6 @@ import ./session
 import ./shelf { Shelf, most_games, slug }
 
 var is_open = false
-pub live has_dialog = @is_open or ask_to_start_again.running
 
 pub fn open() { @is_open = true }
 
@@ -31,9 +29,7 @@ action ask_to_start_again() {
 
   @is_open = false
   question = "Lift every tile in {session.atlas.name}?"
-  if await dialog.confirm(question, accept: "Lift them all", is_destructive: true) {
-    moves.start_again()
-  }
+  if await paper.confirm(question, "Lift them all") { moves.start_again() }
 }
 
 table blurb(scale: Scale) -> Str {
