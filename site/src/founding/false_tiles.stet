@@ -6,8 +6,7 @@ import ../rules/oddity { Oddity }
 import ../rules/square { Square }
 import ../rules/tile { Tile }
 import ../rules/town { FalseTile, Town }
-import ../rules/trail { can_reach, promising_tiles }
-import ../rules/winning { real_trail_reaches }
+import ../rules/trail { can_reach, promising_tiles, real_trail_reaches }
 
 const kinds_per_tray = 2
 

@@ -4,7 +4,7 @@ import ./era { Era }
 import ./game { Game }
 import ./standing { Standing }
 import ./trail { is_open }
-import ./winning { has_same_layers_above }
+import ./upper_layers { has_same_layers_above }
 
 // The numbers on the cards of the oddities that were answered, and no longer are.
 pub fn lost(before: [Bool], after: [Bool]) -> List<Int> {

@@ -1,14 +1,15 @@
 // Whether a layer could be passed at all. The calendar judges each trail by itself, so a layer can
 // open in which two of them need the same tile, or the same square.
 import ./era { Era }
-import ./game { Game, Placement, own_game }
+import ./game { Game, Placement, is_solved, own_game }
 import ./oddity { Oddity }
 import ./square { Square, square_count }
 import ./tile { Tile }
-import ./trail { can_reach, first_unsettled, is_on_track, is_open, next_era, promising_tiles }
-import ./winning {
-  follower_is_accepted, has_followed, has_same_layers_above, is_solved,
-  only_upper_layers_open_an_era, real_trail_reaches,
+import ./trail {
+  can_reach, first_unsettled, is_on_track, is_open, next_era, promising_tiles, real_trail_reaches,
+}
+import ./upper_layers {
+  follower_is_accepted, has_followed, has_same_layers_above, only_upper_layers_open_an_era,
 }
 
 // Whether a dig in this open era would fail however its tray were laid.

@@ -1,15 +1,13 @@
 // How far a hard game is open. Its tiles are only judged by a dig, so its layers open and close by
 // a count of the eras that digs have passed.
 import ./era { Era }
-import ./game { Game }
-import ./hint { Hint, hint_for }
+import ./game { Game, is_solved }
+import ./hint { Hint, a_hint_is_within_reach, hint_for }
 import ./oddity { Oddity }
 import ./square { square_count }
 import ./trail { first_unsettled, is_on_track, is_open, next_era, past_eras, progress }
-import ./winning {
-  a_hint_is_within_reach, every_town_can_be_won, has_same_layers_above, is_solved,
-  only_upper_layers_open_an_era,
-}
+import ./upper_layers { has_same_layers_above, only_upper_layers_open_an_era }
+import ./winning { every_town_can_be_won }
 
 pub type Passed = Int where 0 <= it <= past_eras
 

@@ -36,6 +36,10 @@ pub fn Game.new(take town: Town) -> Game {
 // The game of someone who has laid the whole of the town's own past.
 pub spec fn own_game(town: Town) -> Game { Game { town, history: town.past } }
 
+pub spec fn is_solved(game: Game) -> Bool {
+  every oddity in game.town.oddities { oddity.is_explained(game.history) }
+}
+
 pub fn Game.at(self, era: Era, square: Square) -> Tile { @history[square].at(era) }
 
 // How many of a tile are still in an era's tray.

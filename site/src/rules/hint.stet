@@ -2,10 +2,11 @@
 import ./change { presumed_tile_fits }
 import ./column { Column }
 import ./era { Era }
-import ./game { Game, Placement }
+import ./game { Game, Placement, own_game }
 import ./oddity { Oddity }
 import ./square { Square, square_count }
 import ./tile { Tile }
+import ./trail { can_reach, is_on_track, next_era, real_trail_reaches }
 
 // A tile to lay, or one that's in the way and has to be lifted.
 pub type Hint = lay(Placement) | lift(Placement)
@@ -69,6 +70,34 @@ pub fn hint_for(game: Game, oddity: Oddity) -> Hint? {
   }
 
   none
+}
+
+// A hint never lies beneath the era in which its oddity needs a tile, so it can be turned to.
+pub proof fn a_hint_is_within_reach(game: Game, oddity: Oddity, era: Era) {
+  require game.town.oddities.has(oddity) and next_era(game, oddity) == era
+  claim hint_for(game, oddity) is some(hint) and not hint.placement().era.is_older_than(era)
+
+  step = hint_for(game, oddity) else return
+  if not step.placement().era.is_older_than(era) { return }
+
+  // Otherwise the oddity's squares would match the town's own past in this era.
+  past = game.town.past
+  prove every square in oddity.place {
+    if past[square].at(oddity.era) == oddity.cause {
+      game.at(era, square) == past[square].at(era)
+        and can_reach(game.town, oddity, era, game.at(era, square))
+    }
+  } by {
+    prove oddity.sites(past).has(square)
+    real_trail_reaches(own_game(game.town), oddity, square, era)
+  }
+
+  // And then it would need no tile here.
+  prove if era == oddity.era {
+    oddity.is_explained(game.history)
+  } else {
+    is_on_track(game, oddity, era)
+  }
 }
 
 fn differs(game: Game, era: Era, square: Square) -> Bool {

@@ -6,6 +6,7 @@ import ./change { leads_to }
 import ./era { Era, era_count }
 import ./game { Game, Placement }
 import ./oddity { Oddity }
+import ./square { Square }
 import ./tile { Tile }
 import ./town { Town }
 
@@ -34,6 +35,18 @@ pub spec fn is_on_track(game: Game, oddity: Oddity, era: Era) -> Bool {
     } else {
       any square in oddity.place { can_reach(game.town, oddity, era, game.at(era, square)) }
     }
+}
+
+// A trail that has really been laid is one that the calendar allows for.
+pub proof fn real_trail_reaches(game: Game, oddity: Oddity, square: Square, era: Era) {
+  require game.at(oddity.era, square) == oddity.cause and not era.is_older_than(oddity.era)
+  claim can_reach(game.town, oddity, era, game.at(era, square))
+  decreases era_count - era.depth()
+
+  older = era.older() else return
+  if era == oddity.era { return }
+  real_trail_reaches(game, oddity, square, older)
+  prove if game.history[square].laid(older) is some(tile) { game.town.stock(older, tile) > 0 }
 }
 
 // The tiles in `era` beneath which the oddity's cause could still be reached.
