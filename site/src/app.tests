@@ -1,7 +1,7 @@
 import test_tabs { css, open_tab }
 import ./helpers {
-  commentary, dig, dig_to_1300, drawn_on, hard_norchester, lay, open_phone, settle_1880, square,
-  tray_tile,
+  ask_about, commentary, dig, dig_to_1300, drawn_on, hard_norchester, lay, open_phone, settle_1880,
+  square, tally, tray_tile,
 }
 
 with test_tabs
@@ -12,6 +12,36 @@ test "the modern town is drawn, with its street names" {
   expect tab.texts(css(".street-name"))
     == ["High Street", "Station Road", "Ferry Lane", "Nine Maidens"]
   expect drawn_on(tab, "C4") == "paving" and drawn_on(tab, "C3") == "church"
+}
+
+test "the example in README.md goes as it's shown" {
+  tab = open_tab("/")
+  expect tab.texts(css(".calendar")) == ["Norchester Today"] and tally(tab) == "0 of 6 explained"
+
+  tab.click("Dig down to 1880")
+  expect tab.texts(css("#case-2 :is(.question, .evidence)")) == [
+    "Why does the High Street curve around nothing?",
+    "In 1700 a carter was fined for letting his horses drink in the middle of the road.",
+  ]
+
+  lay(tab, "Bog", ["C3"])
+  expect commentary(tab) == "The bog can't turn into the church at C3."
+
+  tab.click(square("C4"))
+  expect commentary(tab) == "The bog was drained to make an empty square."
+
+  lay(tab, "Station", ["D5"])
+  expect commentary(tab) == "Explained! The railway came, and Station Road was laid out to meet it."
+  expect tally(tab) == "1 of 6 explained"
+
+  tab.click("Dig down to 1700")
+  lay(tab, "Pond", ["C4"])
+  expect commentary(tab)
+    == "Explained! A pond was dug for the horses, and the High Street stepped round it."
+  expect tally(tab) == "2 of 6 explained"
+
+  ask_about(tab, "3")
+  expect commentary(tab) == "The archives show a river at F1 in 1700."
 }
 
 test "a tile is laid beneath something that it could have turned into" {
