@@ -99,6 +99,15 @@ test "an open list follows another tab's moves" {
   expect lines(tab) == ["Norchester, village no. 2 2 of 6 explained"]
 }
 
+test "an open list outlasts a save that can't be read, but not the clearing of them all" {
+  tab = play_two_towns()
+  tab.click("Towns")
+  tab.store(:local, "towns", each("", `{"games":7}`))
+  expect lines(tab) == [ashchester_line, norchester_line]
+  tab.store(:local, "towns", none)
+  expect lines(tab) == []
+}
+
 test "a tab that has missed another's moves lists them, and opens its games as they stand" {
   tab = open_tab("/?town=village-2")
   dig(tab)

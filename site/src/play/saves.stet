@@ -47,12 +47,17 @@ pub fn catch_up() {
 // The games that this tab would have if it caught up now. Reading them changes nothing.
 pub helper latest() {
   var stored = read_stored()
-  live other_tabs = storage.watch(shelf_key, on.outside_change: @stored = read_stored())
+
+  // Like the slot, this keeps the games that it has if they give way to text that can't be read.
+  live other_tabs =
+    storage.watch(shelf_key, on.outside_change: @stored = read_stored(if_unreadable: @stored))
+
   pub live games = once_caught_up(@stored).games
 }
 
 fn once_caught_up(stored: Shelf) -> Shelf { @backlog?.joined_with(stored) else stored }
 
-fn read_stored() -> Shelf {
-  read_shelf(Storage.get(:local, shelf_key) else "") else Shelf {}
+fn read_stored(if_unreadable: Shelf = Shelf {}) -> Shelf {
+  text = Storage.get(:local, shelf_key) else return Shelf {}
+  read_shelf(text) else if_unreadable
 }
