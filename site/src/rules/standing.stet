@@ -8,7 +8,7 @@ import ./oddity { Oddity }
 import ./trail { first_unsettled, is_open, next_era, past_eras }
 
 // Each answer is only worked out when it's asked for, since the list of towns has up to 200 games,
-// and needs none of their trails.
+// and has no need to follow an ordinary one's trails.
 pub type Standing { game: read Game, is_hard: Bool, pub readonly passed: Passed }
   // No dig has passed a layer that its tiles wouldn't.
   claim @passed <= trail.progress(@game)
